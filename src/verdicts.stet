@@ -1,0 +1,75 @@
+// Judges each grasp by its sweep, and ranks the usable ones.
+import ./clearance { Gap, SquaredGap, is_narrowest, is_real_gap, narrowest_gap }
+import ./contact { Contact, first_contact, is_clear, is_first_contact }
+import ./grid { Cell, Sweep, is_in }
+
+pub type Verdict = usable(Gap) | rejected(Contact) | leaves_grid
+
+pub spec fn is_right(verdict: Verdict, cell: Cell, sweep: Sweep) -> Bool {
+  match verdict {
+    :usable(gap) => is_clear(cell, sweep)
+      and not sweep.leaves_grid
+      and is_real_gap(cell, sweep, gap)
+      and is_narrowest(cell, sweep, gap)
+    :rejected(contact) => is_first_contact(cell, sweep, contact)
+    :leaves_grid => is_clear(cell, sweep) and sweep.leaves_grid
+  }
+}
+
+pub fn judge(cell: Cell, sweep: Sweep) -> Verdict {
+  claim is_right(result, cell, sweep)
+
+  // A usable grasp never crashes into the fixture, or knocks the part on the way in.
+  claim if result is :usable(_) {
+    every step, voxels in sweep.steps {
+      every voxel in voxels {
+        not is_in(cell.fixture, voxel)
+          and (step + 1 == sweep.steps.size or not is_in(cell.part, voxel))
+      }
+    }
+  }
+
+  if first_contact(cell, sweep) is some(contact) { return :rejected(contact) }
+  if sweep.leaves_grid { return :leaves_grid }
+
+  gap = narrowest_gap(cell, sweep)
+    else panic("the cell has a part, and fingers that stay in the grid sweep some voxel")
+  :usable(gap)
+}
+
+// A usable grasp, by its position in the input.
+pub data Ranked { position: Size, clearance: SquaredGap }
+
+spec fn comes_before(a: Ranked, b: Ranked) -> Bool {
+  a.clearance > b.clearance or (a.clearance == b.clearance and a.position < b.position)
+}
+
+spec fn is_usable_in(verdicts: [Verdict], ranked: Ranked) -> Bool {
+  verdicts.get(ranked.position) is some(:usable(gap)) and gap.squared == ranked.clearance
+}
+
+pub fn rank(verdicts: [Verdict]) -> List<Ranked> {
+  claim every ranked in result { is_usable_in(verdicts, ranked) }
+  claim every position, verdict in verdicts {
+    if verdict is :usable(_) {
+      any ranked in result { ranked.position == position }
+    }
+  }
+
+  // The order is strict, so no grasp is listed twice.
+  claim every later in 0..result.size {
+    every earlier in 0..later { comes_before(result[earlier], result[later]) }
+  }
+
+  var usable = List<Ranked>()
+  for position, verdict in verdicts {
+    invariant every ranked in usable { ranked.position < position }
+    invariant every later in 0..usable.size {
+      every earlier in 0..later { usable[earlier].position < usable[later].position }
+    }
+
+    if verdict is :usable(gap) { usable.push(Ranked { position, clearance: gap.squared }) }
+  }
+
+  usable.sorted_by(ranked => -ranked.clearance)
+}
