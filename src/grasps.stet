@@ -1,0 +1,49 @@
+// Reads the candidate grasps, which are the rows of a CSV file.
+import csv
+
+type Name = Text where not it.is_blank(), "can't be blank"
+type Component = F64 where it.is_finite(), "must be a finite number"
+type Millimeters = F64 where it.is_finite() and it >= 0.0, "must be a length of 0 or more"
+
+// The gripper travels along (dx, dy, dz), which may have any length.
+pub data Grasp {
+  name: Name,
+  dx: Component,
+  dy: Component,
+  dz: Component,
+  standoff: Millimeters,
+  opening: Millimeters,
+}
+
+Grasp is csv.Csv
+
+pub type Invalid = no_grasps | no_direction(line: Size) | repeated_name(line: Size)
+
+pub Invalid is Shown {
+  fn text(self) -> LogLine {
+    match self {
+      :no_grasps => "there are no grasps"
+      :no_direction(line) => "dx, dy and dz can't all be 0, on line {line}"
+      :repeated_name(line) => "name: an earlier grasp has it too, on line {line}"
+    }
+  }
+}
+
+pub fn parse(text: Str) -> List<Grasp> {
+  var grasps = List<Grasp>(), names = Set<Text>()
+  var reader = csv.named_reader(text, ',')
+  reader.rename_columns(name => name.trim())
+  while reader.next() {
+    grasp = reader.decode<Grasp>(csv.RecordOptions { trim_cells: true })
+    if grasp.dx == 0.0 and grasp.dy == 0.0 and grasp.dz == 0.0 {
+      fail Invalid.no_direction(reader.line)
+    }
+
+    if names.has(grasp.name) { fail Invalid.repeated_name(reader.line) }
+    names.add(grasp.name)
+    grasps.push(grasp)
+  }
+
+  if grasps.is_empty() { fail Invalid.no_grasps }
+  grasps
+}

@@ -1,0 +1,28 @@
+const header = "name,dx,dy,dz,standoff,opening\n"
+
+fn refusal(text: Str) -> Text {
+  _ = parse(text) catch e { return "{e}" }
+  "accepted"
+}
+
+test "grasps are read in order, with columns found by name" {
+  text = "opening, standoff, dz, dy, dx, name, note\r\n40, 12.5, -1, 0, 0.5, top,\r\n\r\n0,0,0,2,0,side,new"
+  expect parse(text) == [
+    Grasp { name: "top", dx: 0.5, dy: 0.0, dz: -1.0, standoff: 12.5, opening: 40.0 },
+    Grasp { name: "side", dx: 0.0, dy: 2.0, dz: 0.0, standoff: 0.0, opening: 0.0 },
+  ]
+}
+
+test refusal {
+  ""                                  => "there are no grasps"
+  header                              => "there are no grasps"
+  header + "a,0,-0,0,1,1"             => "dx, dy and dz can't all be 0, on line 2"
+  header + "a,0,0,1,1,1\na,1,0,0,1,1" => "name: an earlier grasp has it too, on line 3"
+  header + " ,0,0,1,1,1"              => "name: can't be blank, on line 2"
+  header + "a,0,0,1,-1,1"             => "standoff: must be a length of 0 or more, on line 2"
+  header + "a,0,0,1,1,-1"             => "opening: must be a length of 0 or more, on line 2"
+  header + "a,nan,0,1,1,1"            => "dx: must be a finite number, on line 2"
+  header + "a,0,0,1,1e999,1"          => "standoff: must be a number, on line 2"
+  header + "a,0,0,1,1"                => "a row has a different number of cells than the header, on line 2"
+  "name,dx,dy,dz,standoff\na,0,0,1,1" => "opening: there's no column with this name, on line 2"
+}
