@@ -1,0 +1,143 @@
+"""Works out the voxels that a gripper's fingers sweep on their way to a grasp.
+
+Lengths are in voxels, and a voxel is the unit cube around its index. The gripper only moves along
+its own axes, so what a block of a finger sweeps is a longer box. Each box is tested exactly against
+the voxels, so a slanted approach can't slip past a thin wall.
+"""
+
+import math
+from collections import namedtuple
+
+# A shallower overlap than this is two surfaces that only rest on each other, or rounding.
+TOLERANCE = 1e-9
+
+GRID_AXES = ((1, 0, 0), (0, 1, 0), (0, 0, 1))
+
+# `steps` has a list of (x, y, z) for each step, in the order that the fingers reach them.
+Sweep = namedtuple("Sweep", "steps leaves_grid")
+
+
+def sweep(grid, direction, standoff_mm, opening_mm):
+    """Returns the fingers at the standoff, each voxel's length of the approach, and the closing."""
+    # Beyond this, no part of a finger is in the grid, so there's nothing to sweep.
+    reach = 2 * grid.diagonal + 1
+    standoff = min(standoff_mm / grid.voxel_mm, reach)
+    half_opening = min(opening_mm / grid.voxel_mm / 2, reach)
+
+    outward, across, back = _gripper_axes(direction)
+    fingers = [_Finger(grid, (side, across, back)) for side in (outward, _scaled(outward, -1))]
+
+    steps = []
+    for distances in [(standoff, standoff), *_moves_to_zero(standoff)]:
+        first, second = (finger.sweep((half_opening, half_opening), distances) for finger in fingers)
+        steps.append(sorted(first | second))
+    steps.append(_close(grid, fingers, half_opening))
+
+    return Sweep(steps, any(finger.has_left_grid for finger in fingers))
+
+
+def _close(grid, fingers, half_opening):
+    """Closes each finger until it meets the part, or reaches the middle."""
+    reached = {}  # Its keys keep their order.
+    for offsets in _moves_to_zero(half_opening) or [(0, 0)]:
+        swept = [finger.sweep(offsets, (0, 0)) for finger in fingers]
+        reached.update(dict.fromkeys(sorted(set().union(*swept))))
+        fingers = [
+            finger
+            for finger, voxels in zip(fingers, swept)
+            if not any(voxel in grid.part for voxel in voxels)
+        ]
+    return list(reached)
+
+
+def _moves_to_zero(start):
+    """Divides the way from `start` to 0 into moves of one voxel. Each is (to, from)."""
+    return [(max(start - n - 1, 0), start - n) for n in range(math.ceil(start - TOLERANCE))]
+
+
+def _gripper_axes(direction):
+    """Returns the axes along the jaws, across a finger, and from the tip back to the wrist."""
+    back = _scaled(_unit(direction), -1)
+    is_vertical = back[0] == 0 and back[1] == 0
+    outward = (1, 0, 0) if is_vertical else _unit((-back[1], back[0], 0))
+    return outward, _cross(back, outward), back
+
+
+class _Finger:
+    def __init__(self, grid, axes):
+        self.grid = grid
+        self.axes = axes
+        self.has_left_grid = False
+
+        # Two boxes overlap unless their shadows on one of these lines are apart.
+        edges = [_cross(axis, other) for axis in axes for other in GRID_AXES]
+        self.lines = {_unit(line) for line in [*GRID_AXES, *axes, *edges] if any(line)}
+
+    def sweep(self, offsets, distances):
+        """Returns the voxels swept between two offsets of the pad, and two distances to go."""
+        voxels = set()
+        for low, high in self.grid.finger:
+            voxels.update(
+                self._voxels_in_box(
+                    (low[0] + offsets[0], low[1] - 0.5, low[2] - 0.5 + distances[0]),
+                    (high[0] + 1 + offsets[1], high[1] + 0.5, high[2] + 0.5 + distances[1]),
+                )
+            )
+        return voxels
+
+    def _span(self, line, low, high):
+        """Returns where on a line a voxel's center has to be, for it to overlap the box there."""
+        start = end = _dot(line, self.grid.target)
+        for axis, near, far in zip(self.axes, low, high):
+            slope = _dot(line, axis)
+            start += min(slope * near, slope * far)
+            end += max(slope * near, slope * far)
+        margin = sum(map(abs, line)) / 2 - TOLERANCE
+        return start - margin, end + margin
+
+    def _voxels_in_box(self, low, high):
+        bounds = []
+        for axis, size in zip(GRID_AXES, self.grid.size):
+            start, end = self._span(axis, low, high)
+            first, last = math.ceil(start), math.floor(end)
+            self.has_left_grid |= first < 0 or last >= size
+            bounds.append(range(max(first, 0), min(last + 1, size)))
+
+        xs, ys, zs = bounds
+        spans = [(line, *self._span(line, low, high)) for line in self.lines]
+        return [(x, y, z) for z in zs for y in ys for x in _within_spans(xs, y, z, spans)]
+
+
+def _within_spans(xs, y, z, spans):
+    """Returns the part of a row whose voxels are within every span."""
+    first, last = xs.start, xs.stop - 1
+    for (along_x, along_y, along_z), start, end in spans:
+        base = along_y * y + along_z * z
+        if along_x == 0:
+            if not start <= base <= end:
+                return ()
+        else:
+            ends = (start - base) / along_x, (end - base) / along_x
+            first, last = max(first, min(ends)), min(last, max(ends))
+            if first > last:
+                return ()
+    return range(math.ceil(first), math.floor(last) + 1)
+
+
+def _dot(a, b):
+    return a[0] * b[0] + a[1] * b[1] + a[2] * b[2]
+
+
+def _cross(a, b):
+    return a[1] * b[2] - a[2] * b[1], a[2] * b[0] - a[0] * b[2], a[0] * b[1] - a[1] * b[0]
+
+
+def _scaled(vector, factor):
+    return tuple(part * factor for part in vector)
+
+
+def _unit(vector):
+    # Dividing by the largest part first keeps a huge or tiny vector's length accurate.
+    largest = max(map(abs, vector))
+    parts = [part / largest for part in vector]
+    return _scaled(parts, 1 / math.hypot(*parts))

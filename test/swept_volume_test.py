@@ -1,0 +1,107 @@
+#!/usr/bin/env python3
+"""Tests the Python model's sweeps, by hand-worked cases and against plain geometry."""
+
+import itertools
+import math
+import random
+import sys
+import unittest
+from pathlib import Path
+
+sys.dont_write_bytecode = True
+sys.path.insert(0, str(Path(__file__).resolve().parent.parent / "model"))
+from swept_volume import sweep
+from voxel_grid import Grid
+
+DOWN = (0, 0, -1)
+
+
+def grid_with(part="10 10 10", finger="0 0 0"):
+    return Grid(f"voxel 2\ngrid 21 21 21\ntarget 10 10 10\npart {part}\nfinger {finger}")
+
+
+def in_row(*xs, z=10):
+    return [(x, 10, z) for x in xs]
+
+
+class ByHand(unittest.TestCase):
+    def test_the_fingers_come_down_and_close_on_the_part(self):
+        steps, leaves_grid = sweep(grid_with(part="9 10 10  10 10 10"), DOWN, 4, 10)
+        self.assertEqual(steps[0], in_row(7, 13, z=12))
+        self.assertEqual(steps[1], [(7, 10, 11), (7, 10, 12), (13, 10, 11), (13, 10, 12)])
+        self.assertEqual(steps[2], [(7, 10, 10), (7, 10, 11), (13, 10, 10), (13, 10, 11)])
+        self.assertEqual(steps[3:], [in_row(7, 8, 12, 13, 9, 11, 10)])
+        self.assertFalse(leaves_grid)
+
+    def test_each_finger_stops_at_the_part(self):
+        steps, _ = sweep(grid_with(part="8 10 10  11 10 10"), DOWN, 0, 14)
+        self.assertEqual(steps, [in_row(6, 14), in_row(6, 7, 13, 14, 8, 12, 11)])
+
+    def test_jaws_close_horizontally_from_the_side(self):
+        steps, _ = sweep(grid_with(), (1, 0, 0), 6, 2)
+        self.assertEqual(steps[0], [(7, 9, 10), (7, 11, 10)])
+
+    def test_closed_jaws_still_have_a_closing_step(self):
+        self.assertEqual(sweep(grid_with(), DOWN, 0, 0).steps, [in_row(9, 10, 11)] * 2)
+
+    def test_leaving_the_grid_is_reported(self):
+        for standoff, opening, leaves_grid in [
+            (20, 38, False), (20.1, 38, True), (20, 38.1, True), (1e308, 2, True), (2, 1e308, True),
+        ]:
+            result = sweep(grid_with(), DOWN, standoff, opening)
+            self.assertEqual(result.leaves_grid, leaves_grid)
+            self.assertTrue(all(0 <= i < 21 for step in result.steps for voxel in step for i in voxel))
+
+    def test_only_the_direction_matters_and_not_its_length(self):
+        expected = sweep(grid_with(), (1, 1, -1), 7, 5)
+        for length in (5e-324, 1.7e308):
+            self.assertEqual(sweep(grid_with(), (length, length, -length), 7, 5), expected)
+
+    def test_a_nearly_vertical_approach_is_like_a_vertical_one(self):
+        self.assertEqual(sweep(grid_with(), (0, 1e-320, -1), 7, 5), sweep(grid_with(), DOWN, 7, 5))
+
+
+class AgainstSamples(unittest.TestCase):
+    """Moves points of the fingers along slanted paths, and looks at the voxels they fall in."""
+
+    def check(self, voxels, direction, outward_range, back_range):
+        yaw = math.atan2(-direction[1], -direction[0])
+        tilt = math.acos(-direction[2] / math.hypot(*direction))
+
+        def place(outward, across, back):
+            level = back * math.sin(tilt) - across * math.cos(tilt)
+            x = level * math.cos(yaw) - outward * math.sin(yaw)
+            y = level * math.sin(yaw) + outward * math.cos(yaw)
+            return 10 + x, 10 + y, 10 + back * math.cos(tilt) + across * math.sin(tilt)
+
+        def samples(low, high):
+            count = math.ceil((high - low) / 0.2)
+            return [low + (high - low) * (n + 0.5) / count for n in range(count)]
+
+        ranges = samples(*outward_range), samples(-0.5, 1.5), samples(*back_range)
+        points = [place(side * a, b, c) for side in (1, -1) for a, b, c in itertools.product(*ranges)]
+        hit = {tuple(map(round, point)) for point in points}
+        self.assertEqual(hit - set(voxels), set(), "these were missed")
+
+        # Every point of a finger is within 0.18 of a sample, so a swept voxel has one that near.
+        for voxel in set(voxels) - hit:
+            self.assertTrue(
+                any(all(abs(a - b) < 0.68 for a, b in zip(point, voxel)) for point in points),
+                f"{voxel} isn't swept",
+            )
+
+    def test_slanted_sweeps(self):
+        rng = random.Random(1)
+        grid = grid_with(part="0 0 0", finger="0 0 0  0 1 2")
+        for _ in range(40):
+            direction = [rng.choice([rng.uniform(-1, 1), 1]) for _ in range(3)]
+            standoff, half = rng.uniform(1.1, 1.9), rng.uniform(0.5, 3)
+            start, first, second, closing = sweep(grid, direction, standoff * 2, half * 4).steps
+            with self.subTest(direction=direction, standoff=standoff, half=half):
+                self.check(start, direction, (half, half + 1), (standoff - 0.5, standoff + 2.5))
+                self.check(first, direction, (half, half + 1), (standoff - 1.5, standoff + 2.5))
+                self.check(second, direction, (half, half + 1), (-0.5, standoff + 1.5))
+                self.check(closing, direction, (0, half + 1), (-0.5, 2.5))
+
+
+unittest.main()
