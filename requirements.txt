@@ -1,0 +1,1 @@
+# files: model/voxel_grid.py model/swept_volume.py

@@ -1,0 +1,57 @@
+"""The Python side of model.stet, which converts between its types and the voxel model's."""
+
+import hashlib
+from functools import cached_property
+
+import swept_volume
+import voxel_grid
+from stet import Bounds, Cell, Layout, Loaded, Run, Solid, Sweep, Voxel
+
+
+class Scene:
+    def __init__(self, file, digest):
+        self.file = file
+        self.digest = digest
+
+    @staticmethod
+    def open(file, digest):
+        return Scene(file, digest)
+
+    # Loading waits for the first question, since a crash in `open` couldn't be retried.
+    @cached_property
+    def grid(self):
+        with open(self.file, "rb") as file:
+            contents = file.read()
+
+        # After a crash, a different file would give the later grasps a different cell.
+        if hashlib.sha256(contents).hexdigest() != self.digest:
+            raise RuntimeError("the cell file changed during the run")
+        return voxel_grid.Grid(contents.decode("utf-8-sig", errors="replace"))
+
+    def layout(self):
+        try:
+            grid = self.grid
+        except voxel_grid.FormatError as error:
+            return Loaded.invalid(str(error))
+        cell = Cell(part=_solid(grid.part), fixture=_solid(grid.fixture))
+        return Loaded.valid(Layout(grid.voxel_mm, Bounds(*grid.size), cell))
+
+    def sweep(self, grasp, _bounds):
+        direction = (grasp.dx, grasp.dy, grasp.dz)
+        steps, leaves_grid = swept_volume.sweep(self.grid, direction, grasp.standoff, grasp.opening)
+        return Sweep([[Voxel(*voxel) for voxel in step] for step in steps], leaves_grid)
+
+
+def _solid(solid):
+    _, rows, layers = solid.size
+    return Solid([
+        _trimmed([[Run(*run) for run in solid.runs(y, z)] for y in range(rows)])
+        for z in range(layers)
+    ])
+
+
+def _trimmed(rows):
+    """Leaves out a layer's last empty rows, which the search for clearance then skips."""
+    while rows and not rows[-1]:
+        rows.pop()
+    return rows
