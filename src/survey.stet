@@ -1,0 +1,92 @@
+// Asks the model for the cell and for every grasp's sweep, and asks again when it crashes.
+import tasks
+import ./grasps { Grasp }
+import ./grid { Sweep }
+import ./model { Bounds, Layout, Model, Scene }
+import ./verdicts { Verdict, is_right, judge }
+
+const max_attempts = 3
+
+// Why the model gave no answer, the last time that it was asked.
+pub type Trouble = stopped | raised(Text) | unreadable
+
+pub Trouble is Shown {
+  fn text(self) -> Text {
+    match self {
+      :stopped => "it crashed, or gave an impossible answer"
+      :raised(message) => message
+      :unreadable => "its answer couldn't be read"
+    }
+  }
+}
+
+pub data InvalidCell { message: Text }
+
+// The grasps that the model gave no sweep for, by name.
+pub data Unswept { grasps: List<(Text, Trouble)> }
+
+// A crash of the model's process is a panic in the call, so each attempt has a task of its own.
+fn with_retries<T: Copy + Owned>(ask: concurrent fn() -> T fails Trouble) -> T {
+  var attempts = 0
+  loop {
+    attempts += 1
+    return tasks.isolated(() => ask()) catch e {
+      if attempts < max_attempts { continue }
+      fail match e {
+        Trouble(trouble) => trouble
+        tasks.StopReport(_) => Trouble.stopped
+      }
+    }
+  }
+}
+
+pub fn load(scene: Scene) -> Layout {
+  loaded = with_retries(() => match scene.layout() {
+    :ok(answer) => answer
+    :failed(error) => fail Trouble.raised(error.message)
+    :malformed => fail Trouble.unreadable
+    :timed_out | :canceled => panic("the call has no time limit, and nothing cancels it")
+  })
+
+  match loaded {
+    :valid(layout) => layout
+    :invalid(message) => fail InvalidCell { message }
+  }
+}
+
+fn ask_for_sweep(scene: Scene, grasp: Grasp, bounds: Bounds) -> Sweep {
+  with_retries(() => match scene.sweep(grasp, bounds) {
+    :ok(sweep) => sweep
+    :failed(error) => fail Trouble.raised(error.message)
+    :malformed => fail Trouble.unreadable
+    :timed_out | :canceled => panic("the call has no time limit, and nothing cancels it")
+  })
+}
+
+// Returns a verdict for every grasp, or none at all, since leaving one out could change the
+// ranking.
+pub fn judge_all(scene: Scene, layout: Layout, grasps: [Grasp]) -> List<Verdict> {
+  claim if succeeds { result.size == grasps.size }
+  claim if succeeds {
+    every position, verdict in result {
+      any Model.sweep(_, grasp, _) returned answer {
+        identical(grasp, grasps[position])
+          and answer is :ok(sweep)
+          and is_right(verdict, layout.cell, sweep)
+      }
+    }
+  }
+
+  var verdicts = List<Verdict>(), unswept = List<(Text, Trouble)>()
+  for grasp in grasps {
+    sweep = ask_for_sweep(scene, grasp, layout.bounds) catch trouble {
+      unswept.push((grasp.name, trouble))
+      continue
+    }
+
+    verdicts.push(judge(layout.cell, sweep))
+  }
+
+  if not unswept.is_empty() { fail Unswept { grasps: unswept } }
+  verdicts
+}
