@@ -1,9 +1,14 @@
 // Reads the candidate grasps, which are the rows of a CSV file.
 import csv
 
-type Name = Text where not it.is_blank(), "can't be blank"
+type Name = Text where is_printable(it), "can't be blank or have control characters"
 type Component = F64 where it.is_finite(), "must be a finite number"
 type Millimeters = F64 where it.is_finite() and it >= 0.0, "must be a length of 0 or more"
+
+// A line break in a name could pass for another line of the report.
+fn is_printable(name: Str) -> Bool {
+  not name.is_blank() and not name.char_list().any(c => c.is_unsafe_to_print())
+}
 
 // The gripper travels along (dx, dy, dz), which may have any length.
 pub data Grasp {

@@ -18,7 +18,8 @@ test refusal {
   header                              => "there are no grasps"
   header + "a,0,-0,0,1,1"             => "dx, dy and dz can't all be 0, on line 2"
   header + "a,0,0,1,1,1\na,1,0,0,1,1" => "name: an earlier grasp has it too, on line 3"
-  header + " ,0,0,1,1,1"              => "name: can't be blank, on line 2"
+  header + " ,0,0,1,1,1"              => "name: can't be blank or have control characters, on line 2"
+  header + "\"a\nb\",0,0,1,1,1"       => "name: can't be blank or have control characters, on line 2"
   header + "a,0,0,1,-1,1"             => "standoff: must be a length of 0 or more, on line 2"
   header + "a,0,0,1,1,-1"             => "opening: must be a length of 0 or more, on line 2"
   header + "a,nan,0,1,1,1"            => "dx: must be a finite number, on line 2"

@@ -1,0 +1,39 @@
+import ./clearance { Gap }
+import ./samples { at }
+
+fn usable(squared: SquaredGap) -> Verdict {
+  :usable(Gap { step: 0, swept: at(0), occupied: at(0), squared })
+}
+
+test millimeters {
+  0, 2.0 => "0.00"
+  9, 0.7 => "2.10"
+  8, 1.0 => "2.82"
+}
+
+test "each grasp is listed once, under its own name" {
+  verdicts: List<Verdict> = [
+    :leaves_grid,
+    usable(1),
+    :rejected(Contact { step: 7, is_closing: true, voxel: at(1, 2, 3), obstacle: :fixture }),
+    usable(4),
+    :rejected(Contact { step: 0, is_closing: false, voxel: at(4, 5, 6), obstacle: :part }),
+  ]
+
+  expect write(["a", "b", "c", "d", "e"], verdicts, 1.5) == """
+    Usable, by clearance:
+      1. d: 3.00 mm
+      2. b: 1.50 mm
+    Rejected:
+      c: meets the fixture at step 7 (closing), voxel (1, 2, 3)
+      e: meets the part at step 0, voxel (4, 5, 6)
+    Not checked:
+      a: the fingers leave the grid
+
+    """
+}
+
+test "an empty ranking is pointed out" {
+  expect write(["a"], [:leaves_grid], 1.0)
+    == "No grasp is usable.\nNot checked:\n  a: the fingers leave the grid\n"
+}
