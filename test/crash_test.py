@@ -1,0 +1,74 @@
+#!/usr/bin/env python3
+"""Kills the real model while the built program, $PROGRAM, is using it."""
+
+import os
+import signal
+import subprocess
+import time
+import unittest
+from pathlib import Path
+
+CELL = (Path(__file__).resolve().parent.parent / "testdata" / "cell.txt").read_text()
+GRASPS = "name,dx,dy,dz,standoff,opening\n" + "".join(
+    f"g{n},{n % 5 - 2},{n % 3 - 1},-4,40,{20 + n % 40}\n" for n in range(120)
+)
+
+
+def start():
+    Path("cell.txt").write_text(CELL)
+    Path("grasps.csv").write_text(GRASPS)
+    command = [os.environ["PROGRAM"], "cell.txt", "grasps.csv"]
+    return subprocess.Popen(command, stdout=subprocess.PIPE, stderr=subprocess.PIPE, text=True)
+
+
+def descendants(pid):
+    """Yields each process below this one, with the clock ticks that it has computed for."""
+    try:
+        for task in Path(f"/proc/{pid}/task").iterdir():
+            for child in (task / "children").read_text().split():
+                fields = Path(f"/proc/{child}/stat").read_text().rpartition(")")[2].split()
+                yield int(child), int(fields[11])
+                yield from descendants(child)
+    except (FileNotFoundError, ProcessLookupError):
+        return
+
+
+def busy_models(program):
+    """Yields each of the model's processes in turn, once it's well into the grasps."""
+    seen = set()
+    while program.poll() is None:
+        for pid, ticks in descendants(program.pid):
+            if pid not in seen and ticks >= os.sysconf("SC_CLK_TCK") // 2:
+                seen.add(pid)
+                yield pid
+        time.sleep(0.01)
+
+
+class Crashes(unittest.TestCase):
+    def test_the_report_is_the_same_after_crashes(self):
+        expected, _ = start().communicate()
+        self.assertIn("Usable", expected)
+        self.assertIn("Rejected", expected)
+
+        program = start()
+        models = busy_models(program)
+        os.kill(next(models), signal.SIGKILL)
+        os.kill(next(models), signal.SIGKILL)
+        report, errors = program.communicate()
+        self.assertEqual(errors.count("killed by signal"), 2)
+        self.assertEqual((program.returncode, report), (0, expected))
+
+    def test_a_cell_that_changed_before_a_crash_is_not_reloaded(self):
+        program = start()
+        model = next(busy_models(program))
+        Path("cell.txt").write_text(CELL.replace("target 40", "target 41"))
+        os.kill(model, signal.SIGKILL)
+        report, errors = program.communicate()
+        self.assertIn("the cell file changed during the run", errors)
+        self.assertEqual((program.returncode, report), (3, ""))
+
+
+if os.path.exists(f"/proc/self/task/{os.getpid()}/children"):
+    unittest.main()
+else:
+    Path(os.environ["SKIP_FILE"]).write_text("finding the model's process needs Linux's /proc")
