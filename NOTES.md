@@ -14,3 +14,14 @@
 5. Every usable grasp is ranked once, by decreasing clearance, and ties keep their input order.
 6. A crash of the model never changes a verdict or the ranking.
 7. No verdict rests on a voxel outside the grid.
+
+## Other rules
+- Each finger closes until it meets the part or reaches the middle, and the part doesn't move. A grasp that closes on nothing isn't rejected for that.
+- A finger sweeps every voxel that it overlaps, however slightly, but not one that it only rests against. So a usable grasp can have a clearance of 0.
+- Within a step, the first voxel is the one with the lowest x, then y, then z. In the closing step, that only decides among those reached in the same voxel's length of travel.
+- A voxel that's both part and fixture counts as fixture.
+- Clearances are ranked exactly, and shown rounded down to 0.01 mm. Rejected and unchecked grasps are listed in input order.
+- A standoff of more than twice the grid's diagonal has its steps counted from about that distance, where the fingers are still outside the grid.
+- An exception in the model is treated as a crash. The model has no time limit.
+- The cell has to be a file and not a pipe. If it has changed when the model reloads it, there's no report, and the exit code is 3.
+- A grasps file with no grasps is refused. Columns with other names are ignored.
