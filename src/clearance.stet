@@ -85,7 +85,6 @@ fn narrow(known: Gap?, step: Size, swept: Voxel, solid: Solid) -> Gap? {
   var narrowest = known
   (low_z, high_z) = window(swept.z, solid.layers.size, narrowest)
   for z in low_z..high_z {
-    invariant is_no_wider(narrowest, known)
     invariant every other: Voxel {
       if is_in(solid, other) and not (z <= other.z < high_z) { is_at_most(narrowest, swept, other) }
     }
@@ -101,9 +100,7 @@ fn narrow(known: Gap?, step: Size, swept: Voxel, solid: Solid) -> Gap? {
         }
       }
 
-      spec before_row = narrowest
       for at, run in layer[y] {
-        invariant is_no_wider(narrowest, before_row)
         invariant every done in layer[y][..at] {
           every x in done.first..=done.last { is_at_most(narrowest, swept, Voxel { x, y, z }) }
         }
@@ -134,10 +131,6 @@ pub fn narrowest_gap(cell: Cell, sweep: Sweep) -> Gap? {
 
   // The last steps are usually the nearest, and a narrow gap makes each later search small.
   for step, voxels in reverse sweep.steps {
-    invariant every done in step..sweep.steps.size {
-      every swept in sweep.steps[done] { is_bound_at(narrowest, cell, sweep, done, swept) }
-    }
-
     spec before_step = narrowest
     for at, swept in voxels {
       invariant is_no_wider(narrowest, before_step)

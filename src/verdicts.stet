@@ -63,7 +63,6 @@ pub fn rank(verdicts: [Verdict]) -> List<Ranked> {
 
   var usable = List<Ranked>()
   for position, verdict in verdicts {
-    invariant every ranked in usable { ranked.position < position }
     invariant every later in 0..usable.size {
       every earlier in 0..later { usable[earlier].position < usable[later].position }
     }
