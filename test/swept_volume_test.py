@@ -52,6 +52,32 @@ class ByHand(unittest.TestCase):
             self.assertEqual(result.leaves_grid, leaves_grid)
             self.assertTrue(all(0 <= i < 21 for step in result.steps for voxel in step for i in voxel))
 
+    def test_one_finger_leaving_by_any_side_is_reported(self):
+        # Each finger takes up the voxel beside the target's, and backs off by one voxel.
+        for direction, inside, outside in [
+            (DOWN, "1 4 4", "0 4 4"), (DOWN, "7 4 4", "8 4 4"),
+            ((1, 0, 0), "4 1 4", "4 0 4"), ((1, 0, 0), "4 7 4", "4 8 4"),
+            ((0, 0, 1), "4 4 1", "4 4 0"), (DOWN, "4 4 7", "4 4 8"),
+        ]:
+            for target, leaves_grid in [(inside, False), (outside, True)]:
+                with self.subTest(direction=direction, target=target):
+                    grid = Grid(f"voxel 2\ngrid 9 9 9\ntarget {target}\npart 0 0 0\nfinger 0 0 0")
+                    self.assertEqual(sweep(grid, direction, 2, 2).leaves_grid, leaves_grid)
+
+    def test_every_block_of_a_finger_is_swept_where_it_is(self):
+        grid = grid_with(part="9 10 10  11 10 10", finger="0 0 0\nfinger 2 0 3  3 0 3")
+        start, closing = sweep(grid, DOWN, 0, 6).steps
+        self.assertCountEqual(start, in_row(8, 12) + in_row(5, 6, 14, 15, z=13))
+        self.assertCountEqual(closing, start + in_row(9, 11) + in_row(7, 13, z=13))
+
+    def test_the_slightest_overlap_counts_and_resting_against_a_voxel_does_not(self):
+        for opening, xs in [(10, (7, 13)), (10 - 1e-8, (7, 8, 12, 13)), (10 + 1e-8, (6, 7, 13, 14))]:
+            self.assertEqual(sweep(grid_with(), DOWN, 0, opening).steps[0], in_row(*xs))
+
+    def test_the_slightest_standoff_has_a_step(self):
+        steps, _ = sweep(grid_with(), DOWN, 1e-8, 10)
+        self.assertEqual(steps[:-1], [[(7, 10, 10), (7, 10, 11), (13, 10, 10), (13, 10, 11)]] * 2)
+
     def test_only_the_direction_matters_and_not_its_length(self):
         expected = sweep(grid_with(), (1, 1, -1), 7, 5)
         for length in (5e-324, 1.7e308):
