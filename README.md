@@ -34,6 +34,8 @@ This is a CSV file with a header, like [testdata/grasps.csv](testdata/grasps.csv
 | `standoff` | How far back the approach starts, in mm |
 | `opening` | The distance between the pads during the approach, in mm |
 
+The jaws close horizontally, across the approach. For a vertical approach, or one within a millionth of a radian of it, they close along x. Any larger tilt decides the way, so `0.001,0,-1` closes them along y, and `0,0.001,-1` along x.
+
 ## The cell
 This is a text file, like [testdata/cell.txt](testdata/cell.txt), in which `#` starts a comment. Voxels are counted from 0. A block is one voxel, `X Y Z`, or two opposite corners, `X Y Z  X Y Z`.
 
@@ -44,7 +46,7 @@ This is a text file, like [testdata/cell.txt](testdata/cell.txt), in which `#` s
 | `target X Y Z` | The voxel that every approach ends at, midway between the pads |
 | `part BLOCK` | Voxels of the target part. Give one or more |
 | `fixture BLOCK` | Any other occupied voxels. Give any number |
-| `finger BLOCK` | Voxels of one finger, which the other mirrors. Give one or more. Here x counts outward from the pad, y across it, and z back toward the wrist. The row with y and z of 0 ends up in line with the target |
+| `finger BLOCK` | Voxels of one finger, which the other mirrors. Give one or more. Here x counts outward from the pad, y across it, and z back toward the wrist. y points upward, or for a vertical approach, along the grid's y from above and against it from below. The row with y and z of 0 ends up in line with the target |
 
 ## What's proved
 These hold for any cell and sweeps that the model returns.

@@ -11,6 +11,10 @@ from collections import namedtuple
 # A shallower overlap than this is two surfaces that only rest on each other, or rounding.
 TOLERANCE = 1e-9
 
+# An approach within this many radians of vertical has its jaws along x. A direction that comes from
+# an angle is seldom exactly vertical, and its rounding mustn't choose which way the jaws close.
+NEARLY_VERTICAL = 1e-6
+
 GRID_AXES = ((1, 0, 0), (0, 1, 0), (0, 0, 1))
 
 # `steps` has a list of (x, y, z) for each step, in the order that the fingers reach them.
@@ -58,8 +62,10 @@ def _moves_to_zero(start):
 def _gripper_axes(direction):
     """Returns the axes along the jaws, across a finger, and from the tip back to the wrist."""
     back = _scaled(_unit(direction), -1)
-    is_vertical = back[0] == 0 and back[1] == 0
-    outward = (1, 0, 0) if is_vertical else _unit((-back[1], back[0], 0))
+    if math.hypot(back[0], back[1]) <= NEARLY_VERTICAL:
+        outward = _unit((1, 0, -back[0] / back[2]))  # Along x, but square to the approach.
+    else:
+        outward = _unit((-back[1], back[0], 0))
     return outward, _cross(back, outward), back
 
 

@@ -30,6 +30,11 @@ Not checked:
   top-far: the fingers leave the grid
 END
 
+# Rounding in a vertical direction doesn't turn the jaws toward the clamp.
+printf 'name,dx,dy,dz,standoff,opening\nexact,0,0,-1,40,36\nrounded,1e-16,0,-1,40,36\n' > tilts.csv
+expect_exit 0 cell.txt tilts.csv
+printf 'Usable, by clearance:\n  1. exact: 4.00 mm\n  2. rounded: 4.00 mm\n' | diff - out
+
 printf 'voxel 1\ngrid 4 4\n' > bad.txt
 expect_exit 2 bad.txt grasps.csv
 echo 'sweepcheck: bad.txt: grid: expected x, y and z as whole numbers, on line 2' | diff - err

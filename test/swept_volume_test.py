@@ -84,7 +84,30 @@ class ByHand(unittest.TestCase):
             self.assertEqual(sweep(grid_with(), (length, length, -length), 7, 5), expected)
 
     def test_a_nearly_vertical_approach_is_like_a_vertical_one(self):
-        self.assertEqual(sweep(grid_with(), (0, 1e-320, -1), 7, 5), sweep(grid_with(), DOWN, 7, 5))
+        grid = grid_with(finger="0 0 0  0 1 0")
+        for tilt, dz in itertools.product((1e-320, 1e-16), (-1, 1)):
+            expected = sweep(grid, (0, 0, dz), 7, 5)
+            for dx, dy in itertools.product((-tilt, 0, tilt), repeat=2):
+                with self.subTest(direction=(dx, dy, dz)):
+                    self.assertEqual(sweep(grid, (dx, dy, dz), 7, 5), expected)
+
+    def test_the_jaws_turn_only_past_a_millionth_of_a_radian(self):
+        for dx, ys in [(0.9e-6, {10}), (1.1e-6, {7, 13})]:
+            start = sweep(grid_with(), (dx, 0, -1), 0, 10).steps[0]
+            self.assertEqual({y for _, y, _ in start}, ys)
+
+    def test_a_slight_tilt_is_still_swept(self):
+        # 8 voxels back along this approach, the fingers have moved 8e-7 into the next row.
+        start = sweep(grid_with(), (0, -1e-7, -1), 16, 10).steps[0]
+        self.assertEqual({y for _, y, _ in start}, {10, 11})
+
+    def test_a_fingers_y_points_up_or_along_y_from_above(self):
+        for direction, expected in [
+            ((1, 0, 0), [(10, 9, 12), (10, 11, 12)]), ((-1, 0, 0), [(10, 9, 12), (10, 11, 12)]),
+            ((0, 1, 0), [(9, 10, 12), (11, 10, 12)]), ((0, -1, 0), [(9, 10, 12), (11, 10, 12)]),
+            (DOWN, [(9, 12, 10), (11, 12, 10)]), ((0, 0, 1), [(9, 8, 10), (11, 8, 10)]),
+        ]:
+            self.assertEqual(sweep(grid_with(finger="0 2 0"), direction, 0, 2).steps[0], expected)
 
 
 class AgainstSamples(unittest.TestCase):
