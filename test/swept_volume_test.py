@@ -10,6 +10,7 @@ from pathlib import Path
 
 sys.dont_write_bytecode = True
 sys.path.insert(0, str(Path(__file__).resolve().parent.parent / "model"))
+import plain_model
 from swept_volume import sweep
 from voxel_grid import Grid
 
@@ -78,6 +79,12 @@ class ByHand(unittest.TestCase):
         steps, _ = sweep(grid_with(), DOWN, 1e-8, 10)
         self.assertEqual(steps[:-1], [[(7, 10, 10), (7, 10, 11), (13, 10, 10), (13, 10, 11)]] * 2)
 
+    def test_a_huge_standoff_starts_outside_the_grid_even_for_the_longest_finger(self):
+        grid = Grid("voxel 2\ngrid 3 1 40\ntarget 1 0 0\npart 1 0 0\nfinger 0 0 -40")
+        steps, _ = sweep(grid, DOWN, 1e308, 2)
+        self.assertEqual(steps[0], [])
+        self.assertEqual(set().union(*steps), set(itertools.product((0, 2), [0], range(40))))
+
     def test_only_the_direction_matters_and_not_its_length(self):
         expected = sweep(grid_with(), (1, 1, -1), 7, 5)
         for length in (5e-324, 1.7e308):
@@ -100,6 +107,10 @@ class ByHand(unittest.TestCase):
         # 8 voxels back along this approach, the fingers have moved 8e-7 into the next row.
         start = sweep(grid_with(), (0, -1e-7, -1), 16, 10).steps[0]
         self.assertEqual({y for _, y, _ in start}, {10, 11})
+
+    def test_a_slight_tilt_raises_one_finger_and_lowers_the_other(self):
+        start = sweep(grid_with(), (1e-7, 0, -1), 0, 32).steps[0]
+        self.assertEqual([(x, z) for x, _, z in start if z != 10], [(1, 9), (2, 9), (18, 11), (19, 11)])
 
     def test_a_fingers_y_points_up_or_along_y_from_above(self):
         for direction, expected in [
@@ -151,6 +162,19 @@ class AgainstSamples(unittest.TestCase):
                 self.check(first, direction, (half, half + 1), (standoff - 1.5, standoff + 2.5))
                 self.check(second, direction, (half, half + 1), (-0.5, standoff + 1.5))
                 self.check(closing, direction, (0, half + 1), (-0.5, 2.5))
+
+
+class AgainstPlainModel(unittest.TestCase):
+    def test_every_voxel_and_its_order_is_the_exact_models(self):
+        rng = random.Random(1)
+        outcomes = []
+        for _ in range(120):
+            cell, grasp = plain_model.random_cell(rng), plain_model.random_grasp(rng)
+            grid = Grid(plain_model.cell_text(cell))
+            result = sweep(grid, grasp.direction, *plain_model.millimeters(cell, grasp))
+            self.assertEqual(result, plain_model.sweep(cell, grasp), (cell, grasp))
+            outcomes.append(result.leaves_grid)
+        self.assertGreaterEqual(min(outcomes.count(False), outcomes.count(True)), 20)
 
 
 unittest.main()

@@ -1,0 +1,174 @@
+"""A slow, exact model of what README.md and NOTES.md describe, and random cases to try it on.
+
+It shares no code or method with model/, and has to stay that way. Its arithmetic is in fractions,
+so it needs no tolerance.
+"""
+
+import itertools
+import math
+from collections import namedtuple
+from fractions import Fraction
+
+HALF = Fraction(1, 2)
+
+# A block is a (low, high) pair for each axis. A grasp's lengths are in voxels.
+Cell = namedtuple("Cell", "voxel_mm size target part fixture finger")
+Grasp = namedtuple("Grasp", "direction standoff opening")
+
+
+def voxels_of(blocks):
+    return {
+        voxel
+        for block in blocks
+        for voxel in itertools.product(*(range(low, high + 1) for low, high in block))
+    }
+
+
+def sweep(cell, grasp):
+    """Returns each step's voxels in order, and whether any outside the grid were left out."""
+    everything = set()
+
+    def swept(side, pad, to_go):
+        voxels = set().union(*(
+            _voxels_in_box(cell.target, _axes(grasp.direction, side), [
+                (x[0] + min(pad), x[1] + 1 + max(pad)),
+                (y[0] - HALF, y[1] + HALF),
+                (z[0] - HALF + min(to_go), z[1] + HALF + max(to_go)),
+            ])
+            for x, y, z in cell.finger
+        ))
+        everything.update(voxels)
+        return voxels & grid
+
+    grid, part = voxels_of([[(0, side - 1) for side in cell.size]]), voxels_of(cell.part)
+    half = grasp.opening / 2
+    steps = [
+        sorted(swept(1, [half], to_go) | swept(-1, [half], to_go))
+        for to_go in [[grasp.standoff], *_moves(grasp.standoff)]
+    ]
+
+    first_reached = {}
+    for side in (1, -1):
+        for move, pad in enumerate(_moves(half) or [[0]]):
+            voxels = swept(side, pad, [0])
+            for voxel in voxels:
+                first_reached[voxel] = min(move, first_reached.get(voxel, move))
+            if voxels & part:
+                break
+    steps.append(sorted(first_reached, key=lambda voxel: (first_reached[voxel], voxel)))
+    return steps, not everything <= grid
+
+
+def _moves(distance):
+    return [[distance, max(distance - 1, 0)], *_moves(distance - 1)] if distance > 0 else []
+
+
+def _axes(direction, side):
+    """Returns a finger's x, y and z, as directions in the grid."""
+    dx, dy, dz = map(Fraction, direction)
+    level, length = _length(direction[:2]), _length(direction)
+    back = (-dx / length, -dy / length, -dz / length)
+    if level == 0:
+        return (side, 0, 0), (0, back[2], 0), back
+    upward = (back[2] * dx / level, back[2] * dy / level, level / Fraction(length))
+    return (side * dy / level, -side * dx / level, 0), upward, back
+
+
+def _length(vector):
+    squared = sum(part * part for part in vector)
+    assert math.isqrt(squared) ** 2 == squared, "only whole lengths are exact"
+    return math.isqrt(squared)
+
+
+def _voxels_in_box(origin, axes, extents):
+    """Returns the voxels that have a point strictly inside the box, in or out of the grid."""
+    # Each (a, b, c, d) says that a*x + b*y + c*z < d, measured from the origin.
+    faces = []
+    for axis, (low, high) in zip(axes, extents):
+        faces += [_whole([*axis, high]), _whole([-part for part in (*axis, low)])]
+
+    nearby = []
+    for i in range(3):
+        corners = [
+            sum(axis[i] * length for axis, length in zip(axes, corner))
+            for corner in itertools.product(*extents)
+        ]
+        nearby.append(range(math.floor(min(corners)), math.ceil(max(corners)) + 1))
+
+    return {
+        (origin[0] + x, origin[1] + y, origin[2] + z)
+        for x, y, z in itertools.product(*nearby)
+        if _has_solution(faces + [
+            (2, 0, 0, 1 + 2 * x), (0, 2, 0, 1 + 2 * y), (0, 0, 2, 1 + 2 * z),
+            (-2, 0, 0, 1 - 2 * x), (0, -2, 0, 1 - 2 * y), (0, 0, -2, 1 - 2 * z),
+        ])
+    }
+
+
+def _whole(row):
+    scale = math.lcm(*(Fraction(part).denominator for part in row))
+    return tuple(int(part * scale) for part in row)
+
+
+def _has_solution(rows):
+    """Solves strict inequalities, by Fourier-Motzkin elimination of one variable at a time."""
+    if any(row[-1] <= 0 and not any(row[:-1]) for row in rows):
+        return False
+    if not rows or len(rows[0]) == 1:
+        return True
+    above, below = [row for row in rows if row[0] > 0], [row for row in rows if row[0] < 0]
+    return _has_solution(
+        [row[1:] for row in rows if row[0] == 0]
+        + [[a[0] * q - b[0] * p for p, q in zip(a[1:], b[1:])] for a in above for b in below]
+    )
+
+
+# Each has a whole length, and so does its horizontal part.
+DIRECTIONS = [
+    (0, 0, 1), (0, 0, 1), (1, 0, 0), (3, 4, 0), (3, 0, 4), (12, 0, 5), (3, 4, 12), (9, 12, 8),
+    (12, 16, 21), (40, 0, 399),
+]
+
+
+def random_grasp(rng):
+    dx, dy, dz = (part * rng.choice((1, -1)) for part in rng.choice(DIRECTIONS))
+    direction = rng.choice([(dx, dy, dz), (dy, dx, dz)])
+    return Grasp(direction, Fraction(rng.randint(0, 12), 4), Fraction(rng.randint(0, 16), 2))
+
+
+def random_cell(rng):
+    size = [rng.randint(11, 17) for _ in range(3)]
+    target = [side // 2 + rng.randint(-2, 2) for side in size]
+
+    def blocks(count, ranges):
+        def extent(low, high):
+            start = rng.randint(low, high)
+            return start, min(start + rng.randint(0, 1), high)
+
+        return [[extent(*bounds) for bounds in ranges] for _ in range(count)]
+
+    return Cell(
+        voxel_mm=Fraction(rng.choice(["0.1", "0.7", "1", "2.5"])),
+        size=size,
+        target=target,
+        part=blocks(rng.randint(1, 2), [(middle - 1, middle + 1) for middle in target]),
+        fixture=blocks(rng.randint(0, 12), [(0, side - 1) for side in size]),
+        finger=blocks(rng.randint(1, 3), [(0, 2), (-1, 1), (-1, 2)]),
+    )
+
+
+def cell_text(cell):
+    def words(numbers):
+        return " ".join(map(str, numbers))
+
+    lines = [f"voxel {float(cell.voxel_mm)}", f"grid {words(cell.size)}", f"target {words(cell.target)}"]
+    for keyword in ("part", "fixture", "finger"):
+        for block in getattr(cell, keyword):
+            low, high = zip(*block)
+            lines.append(f"{keyword} {words(low)}  {words(high)}")
+    return "\n".join(lines)
+
+
+def millimeters(cell, grasp):
+    """Returns the standoff and the opening, rounded as they would be in a file."""
+    return float(grasp.standoff * cell.voxel_mm), float(grasp.opening * cell.voxel_mm)
