@@ -24,6 +24,42 @@ def voxels_of(blocks):
     }
 
 
+def report(cell, grasps):
+    """Returns what the command prints for a dict of grasps by name."""
+    part, fixture = voxels_of(cell.part), voxels_of(cell.fixture)
+    gaps, rejected, unchecked = {}, [], []
+    for name, grasp in grasps.items():
+        steps, leaves_grid = sweep(cell, grasp)
+        closing = len(steps) - 1
+        forbidden = [fixture | part] * closing + [fixture]
+        swept = [(step, voxel) for step, voxels in enumerate(steps) for voxel in voxels]
+        contacts = [(step, voxel) for step, voxel in swept if voxel in forbidden[step]]
+        if contacts:
+            step, voxel = contacts[0]
+            obstacle = "fixture" if voxel in fixture else "part"
+            when = f"{step} (closing)" if step == closing else step
+            rejected.append(f"{name}: meets the {obstacle} at step {when}, voxel {voxel}")
+        elif leaves_grid:
+            unchecked.append(f"{name}: the fingers leave the grid")
+        else:
+            gaps[name] = min(
+                sum(max(abs(a - b) - 1, 0) ** 2 for a, b in zip(voxel, other))
+                for step, voxel in swept
+                for other in forbidden[step]
+            )
+
+    usable = []
+    for place, name in enumerate(sorted(gaps, key=lambda name: -gaps[name]), start=1):
+        hundredths = math.isqrt(math.floor(gaps[name] * (cell.voxel_mm * 100) ** 2))
+        usable.append(f"{place}. {name}: {hundredths // 100}.{hundredths % 100:02} mm")
+
+    text = "" if usable else "No grasp is usable.\n"
+    for title, lines in [("Usable, by clearance", usable), ("Rejected", rejected), ("Not checked", unchecked)]:
+        if lines:
+            text += f"{title}:\n" + "".join(f"  {line}\n" for line in lines)
+    return text
+
+
 def sweep(cell, grasp):
     """Returns each step's voxels in order, and whether any outside the grid were left out."""
     everything = set()
