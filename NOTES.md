@@ -14,6 +14,7 @@
 5. Every usable grasp is ranked once, by decreasing clearance, and ties keep their input order.
 6. A crash of the model never changes a verdict or the ranking.
 7. No verdict rests on a voxel outside the grid.
+8. No verdict rests on a sweep with a step missing, and no grasp that leaves the grid is usable.
 
 ## Other rules
 - Each finger closes until it meets the part or reaches the middle, and the part doesn't move. A grasp that closes on nothing isn't rejected for that.

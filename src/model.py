@@ -36,7 +36,7 @@ class Scene:
         cell = Cell(part=_solid(grid.part), fixture=_solid(grid.fixture))
         return Loaded.valid(Layout(grid.voxel_mm, Bounds(*grid.size), cell))
 
-    def sweep(self, grasp, _bounds):
+    def sweep(self, grasp, _bounds, _voxel_mm):
         direction = (grasp.dx, grasp.dy, grasp.dz)
         steps, leaves_grid = swept_volume.sweep(self.grid, direction, grasp.standoff, grasp.opening)
         return Sweep([[Voxel(*voxel) for voxel in step] for step in steps], leaves_grid)

@@ -8,7 +8,9 @@ import ./grid { Cell, Solid, Sweep, Voxel }
 // The number of voxels along each axis.
 pub data Bounds { x: Size, y: Size, z: Size }
 
-pub data Layout { voxel_mm: F64, bounds: Bounds, cell: Cell }
+pub type VoxelLength = F64 where it.is_finite() and it > 0.0
+
+pub data Layout { voxel_mm: VoxelLength, bounds: Bounds, cell: Cell }
 pub type Loaded = valid(Layout) | invalid(Text)
 
 // The cell and the gripper, as the model holds them.
@@ -24,16 +26,38 @@ pub port Model {
     }
     guarded claim if result is :ok(:valid(layout)) { not is_empty(layout.cell.part) }
 
-  // `bounds` are the layout's, and are only passed for the first claim.
-  Scene.sweep(self, grasp: Grasp, bounds: Bounds) readonly within forever
+  // `bounds` and `voxel_mm` are the layout's, and are only passed for the claims.
+  Scene.sweep(self, grasp: Grasp, bounds: Bounds, voxel_mm: VoxelLength) readonly within forever
     -> ok(Sweep) | failed(glue.LibraryError)
     guarded claim if result is :ok(sweep) {
       sweep.steps.all(step => step.all(voxel => bounds.has(voxel)))
     }
-    // Otherwise, a model that lost a step would make its grasp look clear.
+    // The last step may meet the part, so it has to be the closing, and no step may be missing.
+    guarded claim if result is :ok(sweep) {
+      has_every_step(sweep, grasp.standoff / voxel_mm, bounds)
+    }
+    // Otherwise, a model that lost a step's voxels would make its grasp look clear.
     guarded claim if result is :ok(sweep) {
       sweep.leaves_grid or sweep.steps.all(step => not step.is_empty())
     }
+}
+
+// In floating point, 2.1 / 0.7 is just over 3, and that isn't a fourth move.
+const rounding = 1e-9
+
+// Says that the sweep has its start, a move for each voxel's length of the standoff, and the
+// closing. `standoff` is in voxels.
+fn has_every_step(sweep: Sweep, standoff: F64, bounds: Bounds) -> Bool {
+  // The model skips the part of an approach that's too far away to touch the grid.
+  reach = 2.0 * bounds.diagonal() + 1.0
+  if standoff > reach and not sweep.leaves_grid { return false }
+
+  moves = (min(standoff, reach) - rounding).ceil()
+  F64(sweep.steps.size) == moves + 2.0
+}
+
+fn Bounds.diagonal(self) -> F64 {
+  (F64(@x) * F64(@x) + F64(@y) * F64(@y) + F64(@z) * F64(@z)).sqrt()
 }
 
 fn Bounds.has(self, voxel: Voxel) -> Bool {

@@ -11,8 +11,8 @@ fn open_scene(contents: [u8] = cell_file) -> Scene {
   Scene.open(grants.readable("testdata/cell.txt"), codec.hex(sha256.sha256(contents)))
 }
 
-fn from_above() -> Grasp {
-  Grasp { name: "top", dx: 0.0, dy: 0.0, dz: -1.0, standoff: 6.0, opening: 30.0 }
+fn from_above(standoff: F64 = 6.0) -> Grasp {
+  Grasp { name: "top", dx: 0.0, dy: 0.0, dz: -1.0, standoff, opening: 30.0 }
 }
 
 test "the model loads the cell from its file" {
@@ -23,7 +23,7 @@ test "the model loads the cell from its file" {
 }
 
 test "the model sweeps the standoff, each voxel of the approach, and the closing" {
-  :ok(sweep) = open_scene().sweep(from_above(), bounds) else panic("the model works")
+  :ok(sweep) = open_scene().sweep(from_above(), bounds, 2.0) else panic("the model works")
 
   // A pad is 5 by 15. The closing covers x from 31 to 34, and from 45 to 49.
   expect sweep.steps.map(step => step.size) == [300, 320, 320, 320, 9 * 75]
@@ -31,23 +31,86 @@ test "the model sweeps the standoff, each voxel of the approach, and the closing
 }
 
 test "the model won't load a file that has changed" {
-  expect open_scene("older").sweep(from_above(), bounds)
+  expect open_scene("older").sweep(from_above(), bounds, 2.0)
     == :failed(glue.LibraryError { message: "RuntimeError: the cell file changed during the run" })
 }
 
-test "a sweep with a voxel outside the grid, or with a lost step, is stopped" {
+// Says whether the port lets this answer through.
+fn is_accepted(take sweep: Sweep, standoff: F64, voxel_mm: VoxelLength = 2.0) -> Bool {
   sim.allow_panics(1)
   scene = open_scene()
+  Model.sweep.answer_next(:ok(sweep))
+  answer = tasks.isolated(() => scene.sweep(from_above(standoff), bounds, voxel_mm)) catch _ {
+    return false
+  }
+
+  answer is :ok(_)
+}
+
+test "a sweep with a voxel outside the grid, or with an empty step, is stopped" {
+  corners: List<Voxel> = [at(0), at(80, 80, 59)]
+  var steps = List.filled(3, corners)
+  expect is_accepted(sweep_of(steps), 2.0)
+
+  edit step = steps[each(0..3)]
   outside = [at(-1), at(81), at(0, -1), at(0, 81), at(0, 0, -1), at(0, 0, 60)]
-  closing: List<Voxel> = if outside.get(each(0..=6)) is some(voxel) { [at(0), voxel] } else { [] }
-  Model.sweep.answer_next(:ok(sweep_of([[at(80, 80, 59)], closing])))
-  expect tasks.isolated(() => scene.sweep(from_above(), bounds)) fails tasks.StopReport { .. }
+  if outside.get(each(0..=6)) is some(voxel) { step.push(voxel) } else { step.clear() }
+  expect not is_accepted(sweep_of(steps), 2.0)
+}
+
+test "a sweep that leaves the grid still can't have a voxel outside it" {
+  expect is_accepted(Sweep { steps: [[], [at(80)]], leaves_grid: true }, 0.0)
+  expect not is_accepted(Sweep { steps: [[], [at(81)]], leaves_grid: true }, 0.0)
+}
+
+fn sweep_with(steps: Size, leaves_grid: Bool) -> Sweep {
+  Sweep { steps: List.filled(steps, [at(0)]), leaves_grid }
+}
+
+test "a sweep with a step too few or too many is stopped" {
+  (standoff, voxel_mm, steps) =
+    each((0.0, 2.0, 2), (1e-8, 2.0, 3), (6.0, 2.0, 5), (6.1, 2.0, 6), (6.0, 0.5, 14), (2.1, 0.7, 5))
+
+  count = each(max(steps - 1, 2), steps, steps + 1)
+  expect is_accepted(sweep_with(count, each(false, true)), standoff, voxel_mm) == (count == steps)
+}
+
+test "an approach is only cut short if it leaves the grid" {
+  // The grid's diagonal is 129.3 voxels, so the approach starts 259.6 voxels back.
+  expect is_accepted(sweep_with(262, true), 1e308)
+  expect not is_accepted(each(sweep_with(262, false), sweep_with(261, true)), 1e308)
+}
+
+type Tenths = Int where 0 <= it <= 6000
+
+test "the real model's steps are accepted for any standoff" (tenths: Tenths) {
+  expect open_scene().sweep(from_above(F64(tenths) / 10.0), bounds, 2.0) is :ok(_)
+}
+
+test "a sweep in voxels of another length than the layout's is stopped" {
+  sim.allow_panics(1)
+  scene = open_scene()
+  voxel_mm = each(1.0, 4.0)
+  expect tasks.isolated(() => scene.sweep(from_above(), bounds, voxel_mm)) fails tasks.StopReport {
+    ..,
+  }
+}
+
+test "a voxel's length has to be a finite number above 0" {
+  expect VoxelLength.of(each(0.0, -2.0, F64.infinity(), F64.infinity() * 0.0)) is none
 }
 
 test "a cell with a voxel outside the grid, or with no part, is stopped" {
   sim.allow_panics(1)
   scene = open_scene()
-  cell = each(cell_of([at(81)], []), cell_of([at(0)], [at(-1)]), cell_of([], [at(0)]))
-  Model.layout.answer_next(:ok(:valid(Layout { voxel_mm: 1.0, bounds, cell })))
+  (cell, given_bounds) = each(
+    (cell_of([at(81)], []), bounds),
+    (cell_of([at(0)], [at(-1)]), bounds),
+    (cell_of([at(0, 7, 0)], []), Bounds { ..bounds, y: 7 }),
+    (cell_of([at(0, 0, 7)], []), Bounds { ..bounds, z: 7 }),
+    (cell_of([], [at(0)]), bounds),
+  )
+
+  Model.layout.answer_next(:ok(:valid(Layout { voxel_mm: 1.0, bounds: given_bounds, cell })))
   expect tasks.isolated(() => scene.layout()) fails tasks.StopReport { .. }
 }

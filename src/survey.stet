@@ -2,7 +2,7 @@
 import tasks
 import ./grasps { Grasp }
 import ./grid { Sweep }
-import ./model { Bounds, Layout, Model, Scene }
+import ./model { Layout, Model, Scene }
 import ./verdicts { Verdict, is_right, judge }
 
 const max_attempts = 3
@@ -54,8 +54,8 @@ pub fn load(scene: Scene) -> Layout {
   }
 }
 
-fn ask_for_sweep(scene: Scene, grasp: Grasp, bounds: Bounds) -> Sweep {
-  with_retries(() => match scene.sweep(grasp, bounds) {
+fn ask_for_sweep(scene: Scene, grasp: Grasp, layout: Layout) -> Sweep {
+  with_retries(() => match scene.sweep(grasp, layout.bounds, layout.voxel_mm) {
     :ok(sweep) => sweep
     :failed(error) => fail Trouble.raised(error.message)
     :malformed => fail Trouble.unreadable
@@ -79,7 +79,7 @@ pub fn judge_all(scene: Scene, layout: Layout, grasps: [Grasp]) -> List<Verdict>
 
   var verdicts = List<Verdict>(), unswept = List<(Text, Trouble)>()
   for grasp in grasps {
-    sweep = ask_for_sweep(scene, grasp, layout.bounds) catch trouble {
+    sweep = ask_for_sweep(scene, grasp, layout) catch trouble {
       unswept.push((grasp.name, trouble))
       continue
     }

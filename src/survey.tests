@@ -4,6 +4,7 @@ import grants
 import sha256
 import sim
 import ./grasps as grasp_file
+import ./model { Bounds, VoxelLength }
 import ./samples { at, sweep_of }
 
 const cell_file: [u8] = embed "../testdata/cell.txt"
@@ -16,7 +17,7 @@ fn three_grasps() -> List<Grasp> {
   grasp_file.parse("name,dx,dy,dz,standoff,opening\na,0,0,-1,2,30\nb,0,0,-1,2,10\nc,0,0,-1,2,40")
 }
 
-type Fault = crashes | raises | garbles | strays
+type Fault = crashes | raises | garbles | strays | loses_closing
 
 port Faults {
   next() -> Fault?
@@ -36,12 +37,13 @@ type Faulty {}
 Faulty is Model {
   forward open, layout
 
-  fn sweep(self, scene: Scene, grasp: Grasp, bounds: Bounds) -> Model.sweep {
-    match Faults.next() else return scene.sweep(grasp, bounds) {
+  fn sweep(self, scene: Scene, grasp: Grasp, bounds: Bounds, voxel_mm: VoxelLength) -> Model.sweep {
+    match Faults.next() else return scene.sweep(grasp, bounds, voxel_mm) {
       :crashes => panic("the model crashed")
       :raises => :failed(glue.LibraryError { message: "odd geometry" })
       :garbles => :malformed
-      :strays => :ok(sweep_of([[at(0)], [at(-1)]]))
+      :strays => :ok(sweep_of([[at(0)], [at(0)], [at(-1)]]))
+      :loses_closing => :ok(sweep_of([[at(0)], [at(0)]]))
     }
   }
 }
