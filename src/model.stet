@@ -42,12 +42,25 @@ pub port Model {
     }
 }
 
+pub spec fn is_inside(voxel: Voxel, bounds: Bounds) -> Bool {
+  0 <= voxel.x < bounds.x and 0 <= voxel.y < bounds.y and 0 <= voxel.z < bounds.z
+}
+
+// Says that the sweep is in this layout's grid, and has all the steps that the grasp takes there.
+pub spec fn fits(sweep: Sweep, grasp: Grasp, layout: Layout) -> Bool {
+  has_every_step(sweep, grasp.standoff / layout.voxel_mm, layout.bounds)
+    and every step in sweep.steps {
+      (sweep.leaves_grid or step.size > 0)
+        and every voxel in step { is_inside(voxel, layout.bounds) }
+    }
+}
+
 // In floating point, 2.1 / 0.7 is just over 3, and that isn't a fourth move.
 const rounding = 1e-9
 
 // Says that the sweep has its start, a move for each voxel's length of the standoff, and the
 // closing. `standoff` is in voxels.
-fn has_every_step(sweep: Sweep, standoff: F64, bounds: Bounds) -> Bool {
+pub fn has_every_step(sweep: Sweep, standoff: F64, bounds: Bounds) -> Bool {
   // The model skips the part of an approach that's too far away to touch the grid.
   reach = 2.0 * bounds.diagonal() + 1.0
   if standoff > reach and not sweep.leaves_grid { return false }

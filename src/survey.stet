@@ -1,8 +1,8 @@
 // Asks the model for the cell and for every grasp's sweep, and asks again when it crashes.
 import tasks
 import ./grasps { Grasp }
-import ./grid { Sweep }
-import ./model { Layout, Model, Scene }
+import ./grid { Sweep, Voxel, is_in }
+import ./model { Layout, Model, Scene, fits, is_inside }
 import ./verdicts { Verdict, is_right, judge }
 
 const max_attempts = 3
@@ -41,6 +41,20 @@ fn with_retries<T: Copy + Owned>(ask: concurrent fn() -> T fails Trouble) -> T {
 }
 
 pub fn load(scene: Scene) -> Layout {
+  claim if succeeds {
+    any Model.layout(_) returned answer {
+      answer is :ok(:valid(layout)) and identical(layout, result)
+    }
+  }
+
+  claim if succeeds {
+    every voxel: Voxel {
+      if is_in(result.cell.part, voxel) or is_in(result.cell.fixture, voxel) {
+        is_inside(voxel, result.bounds)
+      }
+    }
+  }
+
   loaded = with_retries(() => match scene.layout() {
     :ok(answer) => answer
     :failed(error) => fail Trouble.raised(error.message)
@@ -69,11 +83,19 @@ pub fn judge_all(scene: Scene, layout: Layout, grasps: [Grasp]) -> List<Verdict>
   claim if succeeds { result.size == grasps.size }
   claim if succeeds {
     every position, verdict in result {
-      any Model.sweep(_, grasp, _) returned answer {
+      any Model.sweep(_, grasp, _, _) returned answer {
         identical(grasp, grasps[position])
           and answer is :ok(sweep)
+          and fits(sweep, grasp, layout)
           and is_right(verdict, layout.cell, sweep)
       }
+    }
+  }
+
+  // Nobody is sent to look for a contact at a voxel that the grid doesn't have.
+  claim if succeeds {
+    every verdict in result {
+      if verdict is :rejected(contact) { is_inside(contact.voxel, layout.bounds) }
     }
   }
 
