@@ -22,6 +22,10 @@ pub fn Solid.has(self, voxel: Voxel) -> Bool {
   row.any(run => run.first <= voxel.x <= run.last)
 }
 
+pub spec fn has_voxels(solid: Solid) -> Bool {
+  any voxel: Voxel { is_in(solid, voxel) }
+}
+
 // The fixture is every occupied voxel that isn't the target part's.
 pub data Cell { part: Solid, fixture: Solid }
 

@@ -52,6 +52,23 @@ fn digest_of(file: cli.File) -> Text {
 }
 
 fn run(options: Options) {
+  // All that's ever printed is the report on every grasp that was read, in the cell that was
+  // loaded.
+  claim before io.write_stdout(text) {
+    any survey.judge_all(_, layout, judged) returned verdicts {
+      last survey.load returned loaded
+        and identical(loaded, layout)
+        and last read_grasps returned candidates
+        and identical(candidates[..], judged)
+        and verdicts.size == judged.size
+        and text == report.write(judged.map(grasp => grasp.name), verdicts, layout.voxel_mm).bytes
+    }
+  }
+
+  claim io.write_stdout.calls.size <= 1
+  claim never uses Stdout except [io.write_stdout]
+  claim if succeeds { io.write_stdout returned _ }
+
   candidates = read_grasps(options.grasps)
   digest = digest_of(options.cell)
   scene = reopen.after_crash(() => Scene.open(grants.readable(options.cell.path()), digest))

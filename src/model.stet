@@ -3,7 +3,7 @@
 import glue
 import grants
 import ./grasps { Grasp }
-import ./grid { Cell, Solid, Sweep, Voxel }
+import ./grid { Cell, Solid, Sweep, Voxel, is_in }
 
 // The number of voxels along each axis.
 pub data Bounds { x: Size, y: Size, z: Size }
@@ -24,7 +24,7 @@ pub port Model {
     guarded claim if result is :ok(:valid(layout)) {
       layout.bounds.has_solid(layout.cell.part) and layout.bounds.has_solid(layout.cell.fixture)
     }
-    guarded claim if result is :ok(:valid(layout)) { not is_empty(layout.cell.part) }
+    guarded claim if result is :ok(:valid(layout)) { first_voxel(layout.cell.part) is not none }
 
   // `bounds` and `voxel_mm` are the layout's, and are only passed for the claims.
   Scene.sweep(self, grasp: Grasp, bounds: Bounds, voxel_mm: VoxelLength) readonly within forever
@@ -83,4 +83,14 @@ fn Bounds.has_solid(self, solid: Solid) -> Bool {
   })
 }
 
-fn is_empty(solid: Solid) -> Bool { solid.layers.all(layer => layer.all(row => row.is_empty())) }
+fn first_voxel(solid: Solid) -> Voxel? {
+  claim if result is some(voxel) { is_in(solid, voxel) }
+
+  for z, layer in solid.layers {
+    for y, row in layer {
+      if row.first() is some(run) { return Voxel { x: run.first, y, z } }
+    }
+  }
+
+  none
+}

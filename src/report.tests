@@ -11,6 +11,21 @@ test millimeters {
   8, 1.0 => "2.82"
 }
 
+type Hundredths = Int where 1 <= it <= 1000
+type Side = Int where 0 <= it <= 500
+type Nudge = Int where -1 <= it <= 1
+
+// Rounding could only go wrong at a whole number of voxels, or just beside one.
+test "a clearance is rounded down as it would be in whole numbers" (
+  voxel: Hundredths,
+  side: Side,
+  nudge: Nudge,
+) {
+  squared = (side * side + nudge).abs()
+  exact = (squared * voxel * voxel).isqrt()
+  expect millimeters(squared, F64(voxel) / 100.0) == "{exact / 100}.{(exact % 100).zero_pad(2)}"
+}
+
 test "each grasp is listed once, under its own name" {
   verdicts: List<Verdict> = [
     :leaves_grid,

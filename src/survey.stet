@@ -1,7 +1,7 @@
 // Asks the model for the cell and for every grasp's sweep, and asks again when it crashes.
 import tasks
 import ./grasps { Grasp }
-import ./grid { Sweep, Voxel, is_in }
+import ./grid { Sweep, Voxel, has_voxels, is_in }
 import ./model { Layout, Model, Scene, fits, is_inside }
 import ./verdicts { Verdict, is_right, judge }
 
@@ -55,6 +55,8 @@ pub fn load(scene: Scene) -> Layout {
     }
   }
 
+  claim if succeeds { has_voxels(result.cell.part) }
+
   loaded = with_retries(() => match scene.layout() {
     :ok(answer) => answer
     :failed(error) => fail Trouble.raised(error.message)
@@ -80,6 +82,7 @@ fn ask_for_sweep(scene: Scene, grasp: Grasp, layout: Layout) -> Sweep {
 // Returns a verdict for every grasp, or none at all, since leaving one out could change the
 // ranking.
 pub fn judge_all(scene: Scene, layout: Layout, grasps: [Grasp]) -> List<Verdict> {
+  proved require has_voxels(layout.cell.part)
   claim if succeeds { result.size == grasps.size }
   claim if succeeds {
     every position, verdict in result {

@@ -1,7 +1,7 @@
 // Judges each grasp by its sweep, and ranks the usable ones.
 import ./clearance { Gap, SquaredGap, is_narrowest, is_real_gap, narrowest_gap }
 import ./contact { Contact, first_contact, is_clear, is_first_contact }
-import ./grid { Cell, Sweep, is_in }
+import ./grid { Cell, Sweep, has_voxels, is_in }
 
 pub type Verdict = usable(Gap) | rejected(Contact) | leaves_grid
 
@@ -17,6 +17,7 @@ pub spec fn is_right(verdict: Verdict, cell: Cell, sweep: Sweep) -> Bool {
 }
 
 pub fn judge(cell: Cell, sweep: Sweep) -> Verdict {
+  proved require has_voxels(cell.part), sweep.leaves_grid or sweep.steps[0].size > 0
   claim is_right(result, cell, sweep)
 
   // A usable grasp never crashes into the fixture, or knocks the part on the way in.
@@ -32,9 +33,10 @@ pub fn judge(cell: Cell, sweep: Sweep) -> Verdict {
   if first_contact(cell, sweep) is some(contact) { return :rejected(contact) }
   if sweep.leaves_grid { return :leaves_grid }
 
+  // The claims say nothing of a call that panics, so this shows that there's always a gap.
   gap = narrowest_gap(cell, sweep)
-    else panic("the cell has a part, and fingers that stay in the grid sweep some voxel")
-  :usable(gap)
+  prove gap is not none
+  :usable(gap else panic("the cell has a part, and fingers that stay in the grid sweep some voxel"))
 }
 
 // A usable grasp, by its position in the input.
