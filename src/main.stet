@@ -8,6 +8,7 @@ import io
 import reopen
 import sha256
 import system
+import tasks
 import ./grasps { Grasp }
 import ./model { Scene }
 import ./report
@@ -95,7 +96,8 @@ fn run(options: Options) {
   }
 }
 
-fn main() -> u8 {
+// Returns the exit code.
+fn command() -> u8 {
   options = cli.read<Options>("sweepcheck") catch e { return cli.report(e) }
   run(options) catch failure {
     for message in failure.messages { Log.line("sweepcheck: {system.unquoted_line(message)}") }
@@ -104,3 +106,7 @@ fn main() -> u8 {
 
   0
 }
+
+// Returning would wait for the model's process to end, and exit with 101 if it crashed meanwhile,
+// even after a whole report. The model has nothing to save.
+fn main() { tasks.quit(command()) }

@@ -24,7 +24,7 @@ with Env = arguments(),
   Stdout, Console = FakeStdout.new()
 
 test "the grasps are ranked, and each rejection has its reason" {
-  expect main() == 0 and Log.lines.is_empty()
+  expect command() == 0 and Log.lines.is_empty()
 
   // As c closes, (45, 42, 19) passes the corner of the clamp, at (42, 44, 19).
   expect Stdout.out == """
@@ -39,7 +39,7 @@ test "the grasps are ranked, and each rejection has its reason" {
 
 test "a grasp that the model can't sweep leaves no report" {
   for _ in 0..3 { Model.sweep.answer_next(:malformed) }
-  expect main() == 3 and Stdout.out == ""
+  expect command() == 3 and Stdout.out == ""
   expect Log.lines == [
     "sweepcheck: the model couldn't sweep a: its answer couldn't be read",
     "sweepcheck: no grasps were ranked",
@@ -48,7 +48,7 @@ test "a grasp that the model can't sweep leaves no report" {
 
 test "a cell that the model can't load leaves no report" {
   Fs.files["testdata/cell.txt"] = []
-  expect main() == 3 and Stdout.out == ""
+  expect command() == 3 and Stdout.out == ""
   expect Log.lines == [
     "sweepcheck: the model couldn't load testdata/cell.txt: RuntimeError: the cell file changed during the run",
   ]
@@ -56,11 +56,11 @@ test "a cell that the model can't load leaves no report" {
 
 test "a mistake in the grasps is named" {
   Fs.files["grasps.csv"] = concat([header, "a,0,0,0,2,30\n"])
-  expect main() == 2 and Stdout.out == ""
+  expect command() == 2 and Stdout.out == ""
   expect Log.lines == ["sweepcheck: grasps.csv: dx, dy and dz can't all be 0, on line 2"]
 }
 
 test "a missing file is named" {
   Env.arguments = each(["missing", "grasps.csv"], ["testdata/cell.txt", "missing"])
-  expect main() == 2 and Log.lines == ["sweepcheck: missing: no such file or folder"]
+  expect command() == 2 and Log.lines == ["sweepcheck: missing: no such file or folder"]
 }

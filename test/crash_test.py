@@ -1,6 +1,7 @@
 #!/usr/bin/env python3
 """Kills the real model while the built program, $PROGRAM, is using it."""
 
+import contextlib
 import os
 import signal
 import subprocess
@@ -14,9 +15,9 @@ GRASPS = "name,dx,dy,dz,standoff,opening\n" + "".join(
 )
 
 
-def start():
+def start(grasps=GRASPS):
     Path("cell.txt").write_text(CELL)
-    Path("grasps.csv").write_text(GRASPS)
+    Path("grasps.csv").write_text(grasps)
     command = [os.environ["PROGRAM"], "cell.txt", "grasps.csv"]
     return subprocess.Popen(command, stdout=subprocess.PIPE, stderr=subprocess.PIPE, text=True)
 
@@ -57,6 +58,16 @@ class Crashes(unittest.TestCase):
         report, errors = program.communicate()
         self.assertEqual(errors.count("killed by signal"), 2)
         self.assertEqual((program.returncode, report), (0, expected))
+
+    def test_a_crash_after_the_report_leaves_the_exit_code_alone(self):
+        for delay_ms in range(20):
+            with start("name,dx,dy,dz,standoff,opening\na,0,0,-1,40,32\n") as program:
+                self.assertEqual(program.stdout.readline(), "Usable, by clearance:\n")
+                time.sleep(delay_ms / 2000)
+                for pid, _ in list(descendants(program.pid))[-1:]:
+                    with contextlib.suppress(ProcessLookupError):
+                        os.kill(pid, signal.SIGKILL)
+                self.assertEqual(program.wait(), 0)
 
     def test_a_cell_that_changed_before_a_crash_is_not_reloaded(self):
         program = start()
