@@ -2,6 +2,7 @@
 
 ## Open questions
 - **What if the model crashes on the same grasp every time?** There's then no verdict for it, and a ranking without it could be a different ranking. So the command names every such grasp, prints no report and exits with 3.
+- **Should a crash as the model first starts get a second attempt?** It gets none. The runtime starts the model before any of the command's code, and exits with 2 if that fails, so mistakes in the input exit with 4. Trying again would take a second program that launches this one, and has the right to run programs.
 - **What if the fingers leave the grid?** Nothing is known about the space outside it. A contact inside the grid still rejects the grasp. With no contact, it's listed as not checked, and isn't ranked.
 - **Where is the grasp, and which way do the jaws close?** A grasp has no position or roll. So the cell file gives one target for them all, and the jaws close horizontally, across the approach. For a vertical approach, they close along x. So the jaws have to turn suddenly at some tilt, and that's put at a millionth of a radian, above the rounding of even a 32-bit float. Should a grasp have a roll instead?
 - **What is clearance?** It's taken to be the narrowest gap between a swept voxel and a voxel that the fingers may not meet at that step.

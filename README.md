@@ -22,7 +22,16 @@ Not checked:
 
 Step 0 is the open fingers at the standoff. Each later step moves them one voxel's length, and the last step closes the jaws. Clearance is the narrowest gap between a swept voxel and the fixture, or the part before the jaws close. Only the fingers are checked, and not the palm or the arm.
 
-If the model crashes, it's started again and reloads the cell. Each grasp gets three attempts. The exit code is 0 after a report, even if no grasp is usable, 1 if the report couldn't be written, 2 for a mistake in the input, and 3 if the model gave no answer.
+If the model crashes, it's started again and reloads the cell. Each grasp gets three attempts. The exception is a crash as the model first starts, in about the first 30 ms, which ends the run with no report.
+
+| Exit code | Meaning |
+|-|-|
+| 0 | There's a report, even if no grasp is usable |
+| 1 | The report couldn't be written |
+| 2 | The model couldn't start, or crashed as it did. The input isn't at fault, so run it again |
+| 3 | The model gave no answer in three attempts |
+| 4 | There's a mistake in the command line or in one of the files |
+| 101 | The model crashed in the instant that it was first given the cell's name, so run it again. Otherwise it's a bug |
 
 ## The grasps
 This is a CSV file with a header, like [testdata/grasps.csv](testdata/grasps.csv).

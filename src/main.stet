@@ -22,10 +22,11 @@ data Options {
 
 Options is cli.Cli { cell as "CELL", grasps as "GRASPS" }
 
+// 2 is left to the runtime, which exits with it if the model's process dies before main begins.
 table Problem | exit_code: u8 {
   lost_output | 1
-  bad_input   | 2
   no_answer   | 3
+  bad_input   | 4
 }
 
 data Failure { problem: Problem, messages: List<Text> }
@@ -98,7 +99,10 @@ fn run(options: Options) {
 
 // Returns the exit code.
 fn command() -> u8 {
-  options = cli.read<Options>("sweepcheck") catch e { return cli.report(e) }
+  options = cli.read<Options>("sweepcheck") catch e {
+    return if cli.report(e) == 0 { 0 } else { Problem.bad_input.exit_code }
+  }
+
   run(options) catch failure {
     for message in failure.messages { Log.line("sweepcheck: {system.unquoted_line(message)}") }
     return failure.problem.exit_code

@@ -56,11 +56,11 @@ test "a cell that the model can't load leaves no report" {
 
 test "a mistake in the grasps is named" {
   Fs.files["grasps.csv"] = concat([header, "a,0,0,0,2,30\n"])
-  expect command() == 2 and Stdout.out == ""
+  expect command() == 4 and Stdout.out == ""
   expect Log.lines == ["sweepcheck: grasps.csv: dx, dy and dz can't all be 0, on line 2"]
 }
 
 test "a missing file is named" {
   Env.arguments = each(["missing", "grasps.csv"], ["testdata/cell.txt", "missing"])
-  expect command() == 2 and Log.lines == ["sweepcheck: missing: no such file or folder"]
+  expect command() == 4 and Log.lines == ["sweepcheck: missing: no such file or folder"]
 }

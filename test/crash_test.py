@@ -59,6 +59,21 @@ class Crashes(unittest.TestCase):
         self.assertEqual(errors.count("killed by signal"), 2)
         self.assertEqual((program.returncode, report), (0, expected))
 
+    def test_a_crash_as_the_model_restarts_is_tried_again(self):
+        grasps = "".join(GRASPS.splitlines(keepends=True)[:61])
+        expected, _ = start(grasps).communicate()
+
+        program = start(grasps)
+        model = next(busy_models(program))
+        seen = {pid for pid, _ in descendants(program.pid)}
+        os.kill(model, signal.SIGKILL)
+        while not (restarted := [pid for pid, _ in descendants(program.pid) if pid not in seen]):
+            self.assertIsNone(program.poll())
+        os.kill(restarted[-1], signal.SIGKILL)
+        report, errors = program.communicate()
+        self.assertEqual(errors.count("The process for src/model was killed"), 2)
+        self.assertEqual((program.returncode, report), (0, expected))
+
     def test_a_crash_after_the_report_leaves_the_exit_code_alone(self):
         for delay_ms in range(20):
             with start("name,dx,dy,dz,standoff,opening\na,0,0,-1,40,32\n") as program:

@@ -36,12 +36,25 @@ expect_exit 0 cell.txt tilts.csv
 printf 'Usable, by clearance:\n  1. exact: 4.00 mm\n  2. rounded: 4.00 mm\n' | diff - out
 
 printf 'voxel 1\ngrid 4 4\n' > bad.txt
-expect_exit 2 bad.txt grasps.csv
+expect_exit 4 bad.txt grasps.csv
 echo 'sweepcheck: bad.txt: grid: expected x, y and z as whole numbers, on line 2' | diff - err
 
-expect_exit 2 missing grasps.csv
+expect_exit 4 missing grasps.csv
 echo 'sweepcheck: missing: no such file or folder' | diff - err
 
 mkfifo pipe
-expect_exit 2 pipe grasps.csv
+expect_exit 4 pipe grasps.csv
 echo "sweepcheck: pipe: it's a pipe, a socket or a device that can't be used here" | diff - err
+
+expect_exit 4 cell.txt
+expect_exit 0 --help
+
+code=0
+"$PROGRAM" cell.txt grasps.csv > /dev/full 2> err || code=$?
+test "$code" = 1
+
+# A model that dies as it starts, here for lack of memory, isn't blamed on the input.
+export STET_FOREIGN_MB=1
+expect_exit 2 cell.txt grasps.csv
+test ! -s out
+grep -q "src/model can't start" err
