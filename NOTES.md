@@ -26,4 +26,5 @@
 - A standoff of more than twice the grid's diagonal has its steps counted from about that distance, where the fingers are still outside the grid.
 - An exception in the model is treated as a crash. The model has no time limit.
 - The cell has to be a file and not a pipe. If it has changed when the model reloads it, there's no report, and the exit code is 3.
+- A cell is refused if its diagonal is too long for a float, in hundredths of a millimeter.
 - A grasps file with no grasps is refused. Columns with other names are ignored.

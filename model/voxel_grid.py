@@ -49,6 +49,9 @@ class Grid:
         self.voxel_mm = _read_one(lines, "voxel", _voxel_mm)
         self.size = _read_one(lines, "grid", _size)
         self.diagonal = math.hypot(*self.size)
+        # Clearances are worked out in hundredths of a millimeter, and one mustn't overflow.
+        if math.isinf(self.diagonal * self.voxel_mm * 100):
+            raise FormatError("the grid is too long to measure in millimeters")
         self.target = _read_one(lines, "target", self._target)
         self.finger = _read_some(lines, "finger", self._finger_block)
         try:

@@ -36,6 +36,7 @@ class Loading(unittest.TestCase):
             (CELL + "voxel 1", "voxel: can only be given once, on line 6"),
             (CELL.replace("0.5", "nan"), "voxel: must be a length above 0, on line 1"),
             (CELL.replace("0.5", "1 mm"), "voxel: expected one number, on line 1"),
+            (CELL.replace("0.5", "1e307"), "the grid is too long to measure in millimeters"),
             (CELL.replace("6 5 4", "6 0 4"), "grid: each side must be a count of 1 or more, on line 2"),
             (CELL.replace("6 5 4", "9999999 9999999 9999999"), "the grid doesn't fit in memory"),
             (CELL.replace("target 1 2 3", "target 1 2 4"), "target: must be inside the grid, on line 3"),
