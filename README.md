@@ -58,13 +58,23 @@ This is a text file, like [testdata/cell.txt](testdata/cell.txt), in which `#` s
 | `finger BLOCK` | Voxels of one finger, which the other mirrors. Give one or more. Here x counts outward from the pad, y across it, and z back toward the wrist. y points upward, or for a vertical approach, along the grid's y from above and against it from below. The row with y and z of 0 ends up in line with the target |
 
 ## What's proved
-These hold for any cell and sweeps that the model returns.
-- A grasp is rejected exactly when its sweep meets the fixture at any step, or the part before the closing step.
+These hold for any cell and sweeps that the model returns, in a run that doesn't panic.
+- A grasp is rejected exactly when its sweep meets the fixture at any step, or the part before the last step.
 - A rejection has the first step with a contact, and the first such voxel in the model's list for that step.
 - Any other grasp is usable, unless the model says that it leaves the grid. Its clearance, in voxels, is exactly the narrowest gap.
 - The ranking has every usable grasp once, and no others, by decreasing clearance. Ties keep their input order.
-- However the model crashes, either there are no verdicts, or every grasp has the right verdict for a sweep that the model returned for it.
+- However the model crashes, either there are no verdicts, or every grasp has the right verdict for a sweep that the model returned for it. That sweep passed the checks below, against the bounds and the voxel's length of the cell that it's judged in.
+- At most one report is printed, and it's made from those verdicts, for all the grasps that were read.
 
-**Checked on every answer from the model:** each voxel is inside the grid's bounds, the cell has a part, and a sweep that stays in the grid has no empty step. An answer that fails is treated as a crash.
+**Where the proofs stop.** They take the model's word for the cell, for the voxels in each step and their order, and for whether the fingers leave the grid. So they don't show that the last step is really the closing, or that the voxel's length is the one in the file. They don't cover the report's text, and they don't show that there's ever a report.
 
-**Only tested:** the Python model itself, reading both files, converting to millimeters, and writing the report. So is recovering from a crash with the same cell and the same sweeps, for which a test kills the real model and compares the reports.
+**Checked on every answer from the model.** An answer that fails is treated as a crash.
+- The cell has a part, its voxels are inside the grid's bounds, and a voxel's length is finite and above 0.
+- Each swept voxel is inside those bounds, and a sweep that stays in the grid has no empty step.
+- A sweep has exactly one step for the start, one for each voxel's length of the standoff, and one for the closing. Only one that leaves the grid may skip the start of a standoff that's over twice the grid's diagonal. The formula for that count is only tested.
+
+**Only tested.**
+- The model's geometry, by cases worked by hand, and voxel for voxel against a slow, exact model in test/plain_model.py, on random cells and grasps. It ignores an overlap of less than a billionth of a voxel.
+- Reading both files, converting to millimeters, and writing the report. The built command's whole report is compared with the exact model's too.
+- That the model gives the same cell and the same sweeps after a crash. Tests kill the real one as it sweeps, as it restarts and after the report.
+- The exit codes from 0 to 4.

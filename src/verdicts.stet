@@ -33,8 +33,9 @@ pub fn judge(cell: Cell, sweep: Sweep) -> Verdict {
   if first_contact(cell, sweep) is some(contact) { return :rejected(contact) }
   if sweep.leaves_grid { return :leaves_grid }
 
-  // The claims say nothing of a call that panics, so this shows that there's always a gap.
   gap = narrowest_gap(cell, sweep)
+
+  // The claims say nothing of a call that panics, so this shows that there's always a gap.
   prove gap is not none
   :usable(gap else panic("the cell has a part, and fingers that stay in the grid sweep some voxel"))
 }
