@@ -29,11 +29,17 @@ Rejected:
 Not checked:
   top-far: the fingers leave the grid
 END
+mv out sample_report
 
 # Rounding in a vertical direction doesn't turn the jaws toward the clamp.
 printf 'name,dx,dy,dz,standoff,opening\nexact,0,0,-1,40,36\nrounded,1e-16,0,-1,40,36\n' > tilts.csv
 expect_exit 0 cell.txt tilts.csv
 printf 'Usable, by clearance:\n  1. exact: 4.00 mm\n  2. rounded: 4.00 mm\n' | diff - out
+
+# A comment ends at a lone carriage return too, so the post on the next line is still there.
+awk '{ printf "%s%s", $0, /# clamp/ ? "\r" : "\n" }' cell.txt > mixed.txt
+expect_exit 0 mixed.txt grasps.csv
+diff sample_report out
 
 printf 'voxel 1\ngrid 4 4\n' > bad.txt
 expect_exit 4 bad.txt grasps.csv

@@ -18,6 +18,11 @@ class Loading(unittest.TestCase):
         self.assertEqual((grid.voxel_mm, grid.size, grid.target), (0.5, (6, 5, 4), (1, 2, 3)))
         self.assertEqual(grid.finger, [((0, -1, 0), (1, 1, 2))])
 
+    def test_a_comment_ends_at_any_line_break(self):
+        for line_break in ["\n", "\r\n", "\r", "\v", "\f", "\x85", "\u2028", "\u2029"]:
+            with self.subTest(line_break=line_break):
+                self.assertIn((0, 0, 0), Grid(f"{CELL}# post{line_break}fixture 0 0 0").fixture)
+
     def test_blocks_join_into_runs_whichever_corner_comes_first(self):
         grid = Grid(CELL + "fixture 1 1 2  0 0 2\nfixture 2 1 2\nfixture 5 1 2\n")
         rows = {(y, z): grid.fixture.runs(y, z) for y in range(5) for z in range(4)}
