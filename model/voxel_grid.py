@@ -86,7 +86,7 @@ class Grid:
 
 def _lines_by_keyword(text):
     lines = {keyword: [] for keyword in SETTINGS + SOLIDS}
-    for number, line in enumerate(text.split("\n"), start=1):
+    for number, line in enumerate(text.splitlines(), start=1):
         words = line.partition("#")[0].split()
         if not words:
             continue
