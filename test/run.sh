@@ -36,6 +36,11 @@ printf 'name,dx,dy,dz,standoff,opening\nexact,0,0,-1,40,36\nrounded,1e-16,0,-1,4
 expect_exit 0 cell.txt tilts.csv
 printf 'Usable, by clearance:\n  1. exact: 4.00 mm\n  2. rounded: 4.00 mm\n' | diff - out
 
+# The fingers stop at the part, short of the clamp, however far they had to close.
+printf 'name,dx,dy,dz,standoff,opening\na,1,1,-4,40,40\nb,1,1,-4,40,41\nc,1,1,-4,40,42\n' > slants.csv
+expect_exit 0 cell.txt slants.csv
+printf 'Usable, by clearance:\n  1. a: 0.00 mm\n  2. b: 0.00 mm\n  3. c: 0.00 mm\n' | diff - out
+
 # A comment ends at a lone carriage return too, so the post on the next line is still there.
 awk '{ printf "%s%s", $0, /# clamp/ ? "\r" : "\n" }' cell.txt > mixed.txt
 expect_exit 0 mixed.txt grasps.csv
