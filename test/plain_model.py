@@ -62,37 +62,40 @@ def report(cell, grasps):
 
 def sweep(cell, grasp):
     """Returns each step's voxels in order, and whether any outside the grid were left out."""
-    everything = set()
+    half = grasp.opening / 2
 
-    def swept(side, pad, to_go):
-        voxels = set().union(*(
-            _voxels_in_box(cell.target, _axes(grasp.direction, side), [
-                (x[0] + min(pad), x[1] + 1 + max(pad)),
+    def swept(side, last_pad, to_go):
+        """Yields each voxel that a block sweeps, with the block's inner x and their overlap."""
+        for x, y, z in cell.finger:
+            overlaps = _voxels_in_box(cell.target, _axes(grasp.direction, side), [
+                (x[0] + last_pad, x[1] + 1 + half),
                 (y[0] - HALF, y[1] + HALF),
                 (z[0] - HALF + min(to_go), z[1] + HALF + max(to_go)),
             ])
-            for x, y, z in cell.finger
-        ))
-        everything.update(voxels)
-        return voxels & grid
+            yield from ((voxel, x[0], overlap) for voxel, overlap in overlaps.items())
 
-    grid, part = voxels_of([[(0, side - 1) for side in cell.size]]), voxels_of(cell.part)
-    half = grasp.opening / 2
     steps = [
-        sorted(swept(1, [half], to_go) | swept(-1, [half], to_go))
+        sorted({voxel for side in (1, -1) for voxel, _, _ in swept(side, half, to_go)})
         for to_go in [[grasp.standoff], *_moves(grasp.standoff)]
     ]
 
-    first_reached = {}
+    # A finger reaches each voxel after some travel, and goes no further than the part's first.
+    part, first_move = voxels_of(cell.part), {}
     for side in (1, -1):
-        for move, pad in enumerate(_moves(half) or [[0]]):
-            voxels = swept(side, pad, [0])
-            for voxel in voxels:
-                first_reached[voxel] = min(move, first_reached.get(voxel, move))
-            if voxels & part:
-                break
-    steps.append(sorted(first_reached, key=lambda voxel: (first_reached[voxel], voxel)))
-    return steps, not everything <= grid
+        outward = _axes(grasp.direction, side)[0]
+        travels = [
+            (max(inner_x + half - _highest(outward, overlap), 0), voxel)
+            for voxel, inner_x, overlap in swept(side, 0, [0])
+        ]
+        stop = min((travel for travel, voxel in travels if voxel in part), default=half)
+        for travel, voxel in travels:
+            if travel <= stop:
+                first_move[voxel] = min(math.floor(travel), first_move.get(voxel, math.inf))
+    steps.append(sorted(first_move, key=lambda voxel: (first_move[voxel], voxel)))
+
+    grid = voxels_of([[(0, side - 1) for side in cell.size]])
+    inside = [[voxel for voxel in step if voxel in grid] for step in steps]
+    return inside, inside != steps
 
 
 def _moves(distance):
@@ -117,7 +120,10 @@ def _length(vector):
 
 
 def _voxels_in_box(origin, axes, extents):
-    """Returns the voxels that have a point strictly inside the box, in or out of the grid."""
+    """Returns the voxels that have a point strictly inside the box, in or out of the grid.
+
+    Each is mapped to the inequalities that those points solve.
+    """
     # Each (a, b, c, d) says that a*x + b*y + c*z < d, measured from the origin.
     faces = []
     for axis, (low, high) in zip(axes, extents):
@@ -131,14 +137,15 @@ def _voxels_in_box(origin, axes, extents):
         ]
         nearby.append(range(math.floor(min(corners)), math.ceil(max(corners)) + 1))
 
-    return {
-        (origin[0] + x, origin[1] + y, origin[2] + z)
-        for x, y, z in itertools.product(*nearby)
-        if _has_solution(faces + [
+    voxels = {}
+    for x, y, z in itertools.product(*nearby):
+        rows = faces + [
             (2, 0, 0, 1 + 2 * x), (0, 2, 0, 1 + 2 * y), (0, 0, 2, 1 + 2 * z),
             (-2, 0, 0, 1 - 2 * x), (0, -2, 0, 1 - 2 * y), (0, 0, -2, 1 - 2 * z),
-        ])
-    }
+        ]
+        if _has_solution(rows):
+            voxels[origin[0] + x, origin[1] + y, origin[2] + z] = rows
+    return voxels
 
 
 def _whole(row):
@@ -147,16 +154,26 @@ def _whole(row):
 
 
 def _has_solution(rows):
-    """Solves strict inequalities, by Fourier-Motzkin elimination of one variable at a time."""
+    """Solves strict inequalities, one variable at a time."""
     if any(row[-1] <= 0 and not any(row[:-1]) for row in rows):
         return False
-    if not rows or len(rows[0]) == 1:
-        return True
+    return not rows or len(rows[0]) == 1 or _has_solution(_without_first_variable(rows))
+
+
+def _highest(axis, rows):
+    """Returns how far along an axis the solutions go, as the limit on a fourth variable."""
+    rows = [(a, b, c, 0, d) for a, b, c, d in rows] + [_whole([*(-part for part in axis), 1, 0])]
+    for _ in range(3):
+        rows = _without_first_variable(rows)
+    return min(Fraction(limit, factor) for factor, limit in rows if factor > 0)
+
+
+def _without_first_variable(rows):
+    """This is a step of Fourier-Motzkin elimination."""
     above, below = [row for row in rows if row[0] > 0], [row for row in rows if row[0] < 0]
-    return _has_solution(
-        [row[1:] for row in rows if row[0] == 0]
-        + [[a[0] * q - b[0] * p for p, q in zip(a[1:], b[1:])] for a in above for b in below]
-    )
+    return [row[1:] for row in rows if row[0] == 0] + [
+        [a[0] * q - b[0] * p for p, q in zip(a[1:], b[1:])] for a in above for b in below
+    ]
 
 
 # Each has a whole length, and so does its horizontal part.

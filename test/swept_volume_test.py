@@ -164,6 +164,19 @@ class AgainstSamples(unittest.TestCase):
                 self.check(closing, direction, (0, half + 1), (-0.5, 2.5))
 
 
+class InAnyDirection(unittest.TestCase):
+    def test_where_the_fingers_stop_does_not_depend_on_the_opening(self):
+        rng = random.Random(1)
+        grid = grid_with(part="9 9 9  11 10 11", finger="0 -1 0  0 1 2\nfinger 1 0 3")
+        for _ in range(100):
+            direction = [rng.uniform(-1, 1) for _ in range(3)]
+            narrow, wide = sorted(rng.uniform(10, 16) for _ in range(2))
+            closings = [set(sweep(grid, direction, 0, opening).steps[-1]) for opening in (narrow, wide)]
+            with self.subTest(direction=direction, narrow=narrow, wide=wide):
+                self.assertLessEqual(closings[0], closings[1])
+                self.assertEqual(*({voxel for voxel in closing if voxel in grid.part} for closing in closings))
+
+
 class AgainstPlainModel(unittest.TestCase):
     def test_every_voxel_and_its_order_is_the_exact_models(self):
         rng = random.Random(1)
