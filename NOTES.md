@@ -18,7 +18,7 @@
 8. No verdict rests on a sweep with a step missing, and no grasp that leaves the grid is usable.
 
 ## Other rules
-- Each finger closes until it meets the part or reaches the middle, and the part doesn't move. A grasp that closes on nothing isn't rejected for that.
+- Each finger closes until it meets the part or reaches the middle, and the part doesn't move. It also meets whatever it reaches within a millionth of a voxel of the part, so closing on a fixture that's flush with the part rejects the grasp. A grasp that closes on nothing isn't rejected for that.
 - A finger sweeps every voxel that it overlaps, however slightly, but not one that it only rests against. So a usable grasp can have a clearance of 0.
 - Within a step, the first voxel is the one with the lowest x, then y, then z. In the closing step, that only decides among those reached in the same voxel's length of travel.
 - A voxel that's both part and fixture counts as fixture.

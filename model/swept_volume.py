@@ -11,6 +11,9 @@ from collections import namedtuple
 # A shallower overlap than this is two surfaces that only rest on each other, or rounding.
 TOLERANCE = 1e-9
 
+# A finger presses this far into the part, so that it also meets whatever it reaches at that instant.
+PRESS = 1e-6
+
 # An approach within this many radians of vertical has its jaws along x. A direction that comes from
 # an angle is seldom exactly vertical, and its rounding mustn't choose which way the jaws close.
 NEARLY_VERTICAL = 1e-6
@@ -35,22 +38,22 @@ def sweep(grid, direction, standoff_mm, opening_mm):
     for distances in [(standoff, standoff), *_moves_to_zero(standoff)]:
         first, second = (finger.sweep((half_opening, half_opening), distances) for finger in fingers)
         steps.append(sorted(first | second))
-    steps.append(_close(grid, fingers, half_opening))
+    steps.append(_close(fingers, half_opening))
 
     return Sweep(steps, any(finger.has_left_grid for finger in fingers))
 
 
-def _close(grid, fingers, half_opening):
+def _close(fingers, half_opening):
     """Closes each finger until it meets the part, or reaches the middle."""
+    stops = [finger.stop(half_opening) for finger in fingers]
     reached = {}  # Its keys keep their order.
-    for offsets in _moves_to_zero(half_opening) or [(0, 0)]:
-        swept = [finger.sweep(offsets, (0, 0)) for finger in fingers]
-        reached.update(dict.fromkeys(sorted(set().union(*swept))))
-        fingers = [
-            finger
-            for finger, voxels in zip(fingers, swept)
-            if not any(voxel in grid.part for voxel in voxels)
+    for end, start in _moves_to_zero(half_opening) or [(0, 0)]:
+        swept = [
+            finger.sweep((max(end, stop), start), (0, 0))
+            for finger, stop in zip(fingers, stops)
+            if stop <= start
         ]
+        reached.update(dict.fromkeys(sorted(set().union(*swept))))
     return list(reached)
 
 
@@ -82,14 +85,33 @@ class _Finger:
     def sweep(self, offsets, distances):
         """Returns the voxels swept between two offsets of the pad, and two distances to go."""
         voxels = set()
-        for low, high in self.grid.finger:
-            voxels.update(
-                self._voxels_in_box(
-                    (low[0] + offsets[0], low[1] - 0.5, low[2] - 0.5 + distances[0]),
-                    (high[0] + 1 + offsets[1], high[1] + 0.5, high[2] + 0.5 + distances[1]),
-                )
+        for box in self._boxes(offsets, distances):
+            ranges = self._ranges(*box)
+            self.has_left_grid |= any(
+                first < 0 or last >= size for (first, last), size in zip(ranges, self.grid.size)
             )
+            voxels.update(self._voxels_in_box(*box))
         return voxels
+
+    def stop(self, half_opening):
+        """Returns the pad's offset once the finger has closed on the part, or 0 if it misses."""
+        contact = 0
+        for box in self._boxes((0, half_opening), (0, 0)):
+            spans = self._spans(*box)
+            for voxel in self._voxels_in_box(*box):
+                if voxel in self.grid.part:
+                    contact = max(contact, _depth(voxel, self.axes[0], spans))
+        return max(min(contact, half_opening) - PRESS, 0)
+
+    def _boxes(self, offsets, distances):
+        """Returns the two corners of what each block sweeps, along the finger's own axes."""
+        return [
+            (
+                (low[0] + offsets[0], low[1] - 0.5, low[2] - 0.5 + distances[0]),
+                (high[0] + 1 + offsets[1], high[1] + 0.5, high[2] + 0.5 + distances[1]),
+            )
+            for low, high in self.grid.finger
+        ]
 
     def _span(self, line, low, high):
         """Returns where on a line a voxel's center has to be, for it to overlap the box there."""
@@ -101,17 +123,30 @@ class _Finger:
         margin = sum(map(abs, line)) / 2 - TOLERANCE
         return start - margin, end + margin
 
-    def _voxels_in_box(self, low, high):
-        bounds = []
-        for axis, size in zip(GRID_AXES, self.grid.size):
-            start, end = self._span(axis, low, high)
-            first, last = math.ceil(start), math.floor(end)
-            self.has_left_grid |= first < 0 or last >= size
-            bounds.append(range(max(first, 0), min(last + 1, size)))
+    def _spans(self, low, high):
+        return [(line, *self._span(line, low, high)) for line in self.lines]
 
-        xs, ys, zs = bounds
-        spans = [(line, *self._span(line, low, high)) for line in self.lines]
+    def _ranges(self, low, high):
+        """Returns the first and last x, y and z that a box overlaps, in or out of the grid."""
+        spans = (self._span(axis, low, high) for axis in GRID_AXES)
+        return [(math.ceil(start), math.floor(end)) for start, end in spans]
+
+    def _voxels_in_box(self, low, high):
+        xs, ys, zs = (
+            range(max(first, 0), min(last + 1, size))
+            for (first, last), size in zip(self._ranges(low, high), self.grid.size)
+        )
+        spans = self._spans(low, high)
         return [(x, y, z) for z in zs for y in ys for x in _within_spans(xs, y, z, spans)]
+
+
+def _depth(voxel, outward, spans):
+    """Returns how far a box's inner face can move outward before the box lets go of a voxel."""
+    return min(
+        (_dot(line, voxel) - (start if slope > 0 else end)) / slope
+        for line, start, end in spans
+        if (slope := _dot(line, outward)) != 0
+    )
 
 
 def _within_spans(xs, y, z, spans):
