@@ -176,6 +176,17 @@ class InAnyDirection(unittest.TestCase):
                 self.assertLessEqual(closings[0], closings[1])
                 self.assertEqual(*({voxel for voxel in closing if voxel in grid.part} for closing in closings))
 
+    def test_starting_further_back_only_puts_more_steps_first(self):
+        rng = random.Random(1)
+        grid = grid_with(finger="0 -1 0  0 1 2")
+        for _ in range(40):
+            direction = [rng.uniform(-1, 1) for _ in range(3)]
+            standoff, extra = rng.uniform(0, 8), rng.randint(1, 10 ** rng.randint(1, 4))
+            near, far = (sweep(grid, direction, standoff + 2 * n, 9).steps for n in (0, extra))
+            with self.subTest(direction=direction, standoff=standoff, extra=extra):
+                self.assertEqual(len(far), len(near) + extra)
+                self.assertEqual(far[extra + 1 :], near[1:])
+
 
 class AgainstPlainModel(unittest.TestCase):
     def test_every_voxel_and_its_order_is_the_exact_models(self):
