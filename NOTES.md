@@ -23,7 +23,6 @@
 - Within a step, the first voxel is the one with the lowest x, then y, then z. In the closing step, that only decides among those reached in the same voxel's length of travel.
 - A voxel that's both part and fixture counts as fixture.
 - Clearances are ranked exactly, and shown rounded down to 0.01 mm. Rejected and unchecked grasps are listed in input order.
-- A standoff of more than twice the grid's diagonal has its steps counted from about that distance, where the fingers are still outside the grid.
 - An exception in the model is treated as a crash. The model has no time limit.
 - The cell has to be a file and not a pipe. If it has changed when the model reloads it, there's no report, and the exit code is 3.
 - A cell is refused if its diagonal is too long for a float, in hundredths of a millimeter.

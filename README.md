@@ -40,7 +40,7 @@ This is a CSV file with a header, like [testdata/grasps.csv](testdata/grasps.csv
 |-|-|
 | `name` | A name that no other grasp has |
 | `dx`, `dy`, `dz` | The direction that the gripper travels in, of any length. z is up, so `0,0,-1` comes from above |
-| `standoff` | How far back the approach starts, in mm |
+| `standoff` | How far back the approach starts, in mm. It can be up to a million voxels |
 | `opening` | The distance between the pads during the approach, in mm |
 
 The jaws close horizontally, across the approach. For a vertical approach, or one within a millionth of a radian of it, they close along x. Any larger tilt decides the way, so `0.001,0,-1` closes them along y, and `0,0.001,-1` along x.
@@ -71,7 +71,7 @@ These hold for any cell and sweeps that the model returns, in a run that doesn't
 **Checked on every answer from the model.** An answer that fails is treated as a crash.
 - The cell has a part, its voxels are inside the grid's bounds, and a voxel's length is finite and above 0.
 - Each swept voxel is inside those bounds, and a sweep that stays in the grid has no empty step.
-- A sweep has exactly one step for the start, one for each voxel's length of the standoff, and one for the closing. Only one that leaves the grid may skip the start of a standoff that's over twice the grid's diagonal. The formula for that count is only tested.
+- A sweep has exactly one step for the start, one for each voxel's length of the standoff, and one for the closing. The formula for that count is only tested.
 
 **Only tested.**
 - The model's geometry, by cases worked by hand, and voxel for voxel against a slow, exact model in test/plain_model.py, on random cells and grasps. It ignores an overlap of less than a billionth of a voxel.

@@ -28,7 +28,7 @@ def sweep(grid, direction, standoff_mm, opening_mm):
     """Returns the fingers at the standoff, each voxel's length of the approach, and the closing."""
     # Beyond this, no part of a finger is in the grid, so there's nothing to sweep.
     reach = 2 * grid.diagonal + 1
-    standoff = min(standoff_mm / grid.voxel_mm, reach)
+    standoff = standoff_mm / grid.voxel_mm
     half_opening = min(opening_mm / grid.voxel_mm / 2, reach)
 
     outward, across, back = _gripper_axes(direction)
@@ -36,6 +36,9 @@ def sweep(grid, direction, standoff_mm, opening_mm):
 
     steps = []
     for distances in [(standoff, standoff), *_moves_to_zero(standoff)]:
+        if min(distances) > reach:
+            steps.append([])
+            continue
         first, second = (finger.sweep((half_opening, half_opening), distances) for finger in fingers)
         steps.append(sorted(first | second))
     steps.append(_close(fingers, half_opening))

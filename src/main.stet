@@ -85,6 +85,12 @@ fn run(options: Options) {
     }
   }
 
+  for grasp in candidates {
+    if not model.has_countable_steps(grasp, layout.voxel_mm) {
+      fail bad_input("{options.grasps}: {grasp.name}: the standoff is over a million voxels")
+    }
+  }
+
   verdicts = survey.judge_all(scene, layout, candidates) catch unswept {
     lines = unswept.grasps.map(((name, trouble)) => "the model couldn't sweep {name}: {trouble}")
     fail Failure { problem: :no_answer, messages: lines + ["no grasps were ranked"] }

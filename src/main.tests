@@ -60,6 +60,13 @@ test "a mistake in the grasps is named" {
   expect Log.lines == ["sweepcheck: grasps.csv: dx, dy and dz can't all be 0, on line 2"]
 }
 
+test "a standoff with too many steps to count is refused" {
+  standoff = each("2000001", "1e308")
+  Fs.files["grasps.csv"] = concat([header, "a,0,0,-1,2,30\nb,0,0,-1,{standoff},30\n"])
+  expect command() == 4 and Stdout.out == ""
+  expect Log.lines == ["sweepcheck: grasps.csv: b: the standoff is over a million voxels"]
+}
+
 test "a missing file is named" {
   Env.arguments = each(["missing", "grasps.csv"], ["testdata/cell.txt", "missing"])
   expect command() == 4 and Log.lines == ["sweepcheck: missing: no such file or folder"]

@@ -33,9 +33,7 @@ pub port Model {
       sweep.steps.all(step => step.all(voxel => bounds.has(voxel)))
     }
     // The last step may meet the part, so it has to be the closing, and no step may be missing.
-    guarded claim if result is :ok(sweep) {
-      has_every_step(sweep, grasp.standoff / voxel_mm, bounds)
-    }
+    guarded claim if result is :ok(sweep) { has_every_step(sweep, grasp.standoff / voxel_mm) }
     // Otherwise, a model that lost a step's voxels would make its grasp look clear.
     guarded claim if result is :ok(sweep) {
       sweep.leaves_grid or sweep.steps.all(step => not step.is_empty())
@@ -48,11 +46,9 @@ pub spec fn is_inside(voxel: Voxel, bounds: Bounds) -> Bool {
 
 // Says that the sweep is in this layout's grid, and has all the steps that the grasp takes there.
 pub spec fn fits(sweep: Sweep, grasp: Grasp, layout: Layout) -> Bool {
-  has_every_step(sweep, grasp.standoff / layout.voxel_mm, layout.bounds)
-    and every step in sweep.steps {
-      (sweep.leaves_grid or step.size > 0)
-        and every voxel in step { is_inside(voxel, layout.bounds) }
-    }
+  has_every_step(sweep, grasp.standoff / layout.voxel_mm) and every step in sweep.steps {
+    (sweep.leaves_grid or step.size > 0) and every voxel in step { is_inside(voxel, layout.bounds) }
+  }
 }
 
 // In floating point, 2.1 / 0.7 is just over 3, and that isn't a fourth move.
@@ -60,17 +56,15 @@ const rounding = 1e-9
 
 // Says that the sweep has its start, a move for each voxel's length of the standoff, and the
 // closing. `standoff` is in voxels.
-pub fn has_every_step(sweep: Sweep, standoff: F64, bounds: Bounds) -> Bool {
-  // The model skips the part of an approach that's too far away to touch the grid.
-  reach = 2.0 * bounds.diagonal() + 1.0
-  if standoff > reach and not sweep.leaves_grid { return false }
-
-  moves = (min(standoff, reach) - rounding).ceil()
+pub fn has_every_step(sweep: Sweep, standoff: F64) -> Bool {
+  moves = (standoff - rounding).ceil()
   F64(sweep.steps.size) == moves + 2.0
 }
 
-fn Bounds.diagonal(self) -> F64 {
-  (F64(@x) * F64(@x) + F64(@y) * F64(@y) + F64(@z) * F64(@z)).sqrt()
+// Much past a million voxels, a float's own error is more than `rounding`, and steps can't be
+// counted.
+pub fn has_countable_steps(grasp: Grasp, voxel_mm: VoxelLength) -> Bool {
+  grasp.standoff / voxel_mm <= 1e6 + rounding
 }
 
 fn Bounds.has(self, voxel: Voxel) -> Bool {

@@ -75,10 +75,9 @@ test "a sweep with a step too few or too many is stopped" {
   expect is_accepted(sweep_with(count, each(false, true)), standoff, voxel_mm) == (count == steps)
 }
 
-test "an approach is only cut short if it leaves the grid" {
-  // The grid's diagonal is 129.3 voxels, so the approach starts 259.6 voxels back.
-  expect is_accepted(sweep_with(262, true), 1e308)
-  expect not is_accepted(each(sweep_with(262, false), sweep_with(261, true)), 1e308)
+test "an approach can't be cut short, even where it's far outside the grid" {
+  expect is_accepted(sweep_with(502, true), 1000.0)
+  expect not is_accepted(sweep_with(each(261, 262, 501), each(false, true)), 1000.0)
 }
 
 type Tenths = Int where 0 <= it <= 6000

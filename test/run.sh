@@ -42,13 +42,14 @@ expect_exit 0 cell.txt slants.csv
 printf 'Usable, by clearance:\n  1. a: 0.00 mm\n  2. b: 0.00 mm\n  3. c: 0.00 mm\n' | diff - out
 
 # From 40 mm back, these fingers meet the part at step 15. Each 2 mm more is another step.
-printf 'name,dx,dy,dz,standoff,opening\na,0,0,-1,600,20\nb,0,0,-1,1000,20\n' > far.csv
+printf 'name,dx,dy,dz,standoff,opening\na,0,0,-1,600,20\nb,0,0,-1,1000,20\nc,0,0,-1,2e6,20\n' > far.csv
 expect_exit 0 cell.txt far.csv
 diff - out <<'END'
 No grasp is usable.
 Rejected:
   a: meets the part at step 295, voxel (34, 38, 24)
   b: meets the part at step 495, voxel (34, 38, 24)
+  c: meets the part at step 999995, voxel (34, 38, 24)
 END
 
 # A comment ends at a lone carriage return too, so the post on the next line is still there.
