@@ -68,6 +68,18 @@ mkfifo pipe
 expect_exit 4 pipe grasps.csv
 echo "sweepcheck: pipe: it's a pipe, a socket or a device that can't be used here" | diff - err
 
+# Some names lead the command to the cell, but not the model, which is another process.
+for name in /dev/stdin /dev/fd/9; do
+  expect_exit 4 "$name" grasps.csv < cell.txt 9< cell.txt
+  echo "sweepcheck: $name: the model can't find it by this name, so give the file's own path, in UTF-8" | diff - err
+done
+
+latin1=$(printf 'c\351.txt')
+if cp cell.txt "$latin1"; then  # Not every file system allows this name.
+  expect_exit 4 "$latin1" grasps.csv
+  grep -q "the model can't find it by this name" err
+fi
+
 expect_exit 4 cell.txt
 expect_exit 0 --help
 
