@@ -24,6 +24,6 @@
 - A voxel that's both part and fixture counts as fixture.
 - Clearances are ranked exactly, and shown rounded down to 0.01 mm. Rejected and unchecked grasps are listed in input order.
 - An exception in the model is treated as a crash. The model has no time limit.
-- The cell has to be a file and not a pipe. If it has changed when the model reloads it, there's no report, and the exit code is 3.
+- The cell has to be a file and not a pipe. Its path has to be UTF-8, and can't be one such as /dev/stdin. If it has changed when the model reloads it, there's no report, and the exit code is 3.
 - A cell is refused if its diagonal is too long for a float, in hundredths of a millimeter.
 - A grasps file with no grasps is refused. Columns with other names are ignored.

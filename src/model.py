@@ -1,6 +1,7 @@
 """The Python side of model.stet, which converts between its types and the voxel model's."""
 
 import hashlib
+import os
 from functools import cached_property
 
 import swept_volume
@@ -29,6 +30,12 @@ class Scene:
         return voxel_grid.Grid(contents.decode("utf-8-sig", errors="replace"))
 
     def layout(self):
+        # The command has read the file, but a name such as /dev/stdin means something else here.
+        if not os.path.isfile(self.file):
+            return Loaded.invalid(
+                "the model can't find it by this name, so give the file's own path, in UTF-8"
+            )
+
         try:
             grid = self.grid
         except voxel_grid.FormatError as error:
