@@ -105,8 +105,15 @@ fn run(options: Options) {
 
 // Returns the exit code.
 fn command() -> u8 {
+  // A script can take an exit code of 0 to mean one whole report.
+  claim run.calls.size <= 1
+  claim (result == 0) == (run returned _)
+  claim never uses Stdout except [run, cli.read, cli.report]
+
+  // For --help, this prints the usage and ends the program.
   options = cli.read<Options>("sweepcheck") catch e {
-    return if cli.report(e) == 0 { 0 } else { Problem.bad_input.exit_code }
+    _ = cli.report(e)
+    return Problem.bad_input.exit_code
   }
 
   run(options) catch failure {
