@@ -20,7 +20,7 @@ Not checked:
   top-far: the fingers leave the grid
 ```
 
-Step 0 is the open fingers at the standoff. Each later step moves them one voxel's length, and the last step closes the jaws. Clearance is the narrowest gap between a swept voxel and the fixture, or the part before the jaws close. Only the fingers are checked, and not the palm or the arm.
+Step 0 is the open fingers at the standoff. Each later step moves them one voxel's length, or what's left of the way, and the last step closes the jaws. Clearance is the narrowest gap between a swept voxel and the fixture, or the part before the jaws close. Only the fingers are checked, and not the palm or the arm.
 
 If the model crashes, it's started again and reloads the cell. Each grasp gets three attempts. The exception is a crash as the model first starts, in about the first 30 ms, which ends the run with no report.
 
@@ -31,7 +31,8 @@ If the model crashes, it's started again and reloads the cell. Each grasp gets t
 | 2 | The model couldn't start, or crashed as it did. The input isn't at fault, so run it again |
 | 3 | The model gave no answer in three attempts |
 | 4 | There's a mistake in the command line or in one of the files |
-| 101 | The model crashed in the instant that it was first given the cell's name, so run it again. Otherwise it's a bug |
+| 101 | The model crashed in the instant that it was first given the cell's name, so run it again. Or the text for `--help` couldn't be written. Otherwise it's a bug |
+| 102 | The command ran out of memory |
 
 ## The grasps
 This is a CSV file with a header, like [testdata/grasps.csv](testdata/grasps.csv).
@@ -64,9 +65,9 @@ These hold for any cell and sweeps that the model returns, in a run that doesn't
 - Any other grasp is usable, unless the model says that it leaves the grid. Its clearance, in voxels, is exactly the narrowest gap.
 - The ranking has every usable grasp once, and no others, by decreasing clearance. Ties keep their input order.
 - However the model crashes, either there are no verdicts, or every grasp has the right verdict for a sweep that the model returned for it. That sweep passed the checks below, against the bounds and the voxel's length of the cell that it's judged in.
-- At most one report is printed, and it's made from those verdicts, for all the grasps that were read.
+- At most one report is printed, and it's made from those verdicts, for all the grasps that were read. Apart from `--help`, the exit code is 0 only if all of it was written.
 
-**Where the proofs stop.** They take the model's word for the cell, for the voxels in each step and their order, and for whether the fingers leave the grid. So they don't show that the last step is really the closing, or that the voxel's length is the one in the file. They don't cover the report's text, and they don't show that there's ever a report.
+**Where the proofs stop.** They take the model's word for the cell, for the voxels in each step and their order, and for whether the fingers leave the grid. So they don't show that the last step is really the closing, or that the voxel's length is the one in the file. They don't cover the report's text, not even that it lists the ranking in its proved order, and they don't show that there's ever a report.
 
 **Checked on every answer from the model.** An answer that fails is treated as a crash.
 - The cell has a part, its voxels are inside the grid's bounds, and a voxel's length is finite and above 0.
@@ -77,4 +78,4 @@ These hold for any cell and sweeps that the model returns, in a run that doesn't
 - The model's geometry, by cases worked by hand, and voxel for voxel against a slow, exact model in test/plain_model.py, on random cells and grasps. It ignores an overlap of less than a billionth of a voxel.
 - Reading both files, converting to millimeters, and writing the report. The built command's whole report is compared with the exact model's too.
 - That the model gives the same cell and the same sweeps after a crash. Tests kill the real one as it sweeps, as it restarts and after the report.
-- The exit codes from 0 to 4.
+- Which of the exit codes from 1 to 4 a failure gets.
