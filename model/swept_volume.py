@@ -21,7 +21,8 @@ NEARLY_VERTICAL = 1e-6
 GRID_AXES = ((1, 0, 0), (0, 1, 0), (0, 0, 1))
 
 # `steps` has a list of (x, y, z) for each step, in the order that the fingers reach them.
-Sweep = namedtuple("Sweep", "steps leaves_grid")
+# `closings` has a set for each of the two fingers, of the last step's voxels that it sweeps.
+Sweep = namedtuple("Sweep", "steps closings leaves_grid")
 
 
 def sweep(grid, direction, standoff_mm, opening_mm):
@@ -41,23 +42,28 @@ def sweep(grid, direction, standoff_mm, opening_mm):
             continue
         first, second = (finger.sweep((half_opening, half_opening), distances) for finger in fingers)
         steps.append(sorted(first | second))
-    steps.append(_close(fingers, half_opening))
+    last_step, closings = _close(fingers, half_opening)
 
-    return Sweep(steps, any(finger.has_left_grid for finger in fingers))
+    return Sweep([*steps, last_step], closings, any(finger.has_left_grid for finger in fingers))
 
 
 def _close(fingers, half_opening):
-    """Closes each finger until it meets the part, or reaches the middle."""
+    """Closes each finger until it meets the part, or reaches the middle.
+
+    Returns all the voxels swept, in order, and the set that each finger swept.
+    """
     stops = [finger.stop(half_opening) for finger in fingers]
     reached = {}  # Its keys keep their order.
+    closings = [set() for _ in fingers]
     for end, start in _moves_to_zero(half_opening) or [(0, 0)]:
         swept = [
-            finger.sweep((max(end, stop), start), (0, 0))
+            finger.sweep((max(end, stop), start), (0, 0)) if stop <= start else set()
             for finger, stop in zip(fingers, stops)
-            if stop <= start
         ]
         reached.update(dict.fromkeys(sorted(set().union(*swept))))
-    return list(reached)
+        for closing, voxels in zip(closings, swept):
+            closing.update(voxels)
+    return list(reached), closings
 
 
 def _moves_to_zero(start):

@@ -29,9 +29,14 @@ pub spec fn has_voxels(solid: Solid) -> Bool {
 // The fixture is every occupied voxel that isn't the target part's.
 pub data Cell { part: Solid, fixture: Solid }
 
+// Which fingers sweep a voxel. Near the middle, both can.
+pub type Fingers = first | second | both
+
 // The first step is the fingers at the standoff, and the last is the closing of the jaws. Each has
-// its voxels in the order that the fingers reach them. `leaves_grid` says that the fingers also
-// swept space outside the grid, which has no voxels.
-pub data Sweep { steps: List<List<Voxel>>, leaves_grid: Bool } where steps.size >= 2
+// its voxels in the order that the fingers reach them, and `closing_fingers` has an item for each
+// voxel of the last. `leaves_grid` says that the fingers also swept space outside the grid, which
+// has no voxels.
+pub data Sweep { steps: List<List<Voxel>>, closing_fingers: List<Fingers>, leaves_grid: Bool }
+  where steps.size >= 2 and closing_fingers.size == steps[steps.size - 1].size
 
 pub fn Sweep.closing_step(self) -> Size { @steps.size - 1 }

@@ -6,7 +6,7 @@ from functools import cached_property
 
 import swept_volume
 import voxel_grid
-from stet import Bounds, Cell, Layout, Loaded, Run, Solid, Sweep, Voxel
+from stet import Bounds, Cell, Fingers, Layout, Loaded, Run, Solid, Sweep, Voxel
 
 
 class Scene:
@@ -45,8 +45,18 @@ class Scene:
 
     def sweep(self, grasp, _bounds, _voxel_mm):
         direction = (grasp.dx, grasp.dy, grasp.dz)
-        steps, leaves_grid = swept_volume.sweep(self.grid, direction, grasp.standoff, grasp.opening)
-        return Sweep([[Voxel(*voxel) for voxel in step] for step in steps], leaves_grid)
+        swept = swept_volume.sweep(self.grid, direction, grasp.standoff, grasp.opening)
+        return Sweep(
+            steps=[[Voxel(*voxel) for voxel in step] for step in swept.steps],
+            closing_fingers=[_fingers(voxel, *swept.closings) for voxel in swept.steps[-1]],
+            leaves_grid=swept.leaves_grid,
+        )
+
+
+def _fingers(voxel, first, second):
+    if voxel not in second:
+        return Fingers.first
+    return Fingers.both if voxel in first else Fingers.second
 
 
 def _solid(solid):

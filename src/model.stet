@@ -38,6 +38,8 @@ pub port Model {
     guarded claim if result is :ok(sweep) {
       sweep.leaves_grid or sweep.steps.all(step => not step.is_empty())
     }
+    // And one that lost a finger's closing would make that finger seem to miss the part.
+    guarded claim if result is :ok(sweep) { sweep.leaves_grid or closes_both_fingers(sweep) }
 }
 
 pub spec fn is_inside(voxel: Voxel, bounds: Bounds) -> Bool {
@@ -46,9 +48,17 @@ pub spec fn is_inside(voxel: Voxel, bounds: Bounds) -> Bool {
 
 // Says that the sweep is in this layout's grid, and has all the steps that the grasp takes there.
 pub spec fn fits(sweep: Sweep, grasp: Grasp, layout: Layout) -> Bool {
-  has_every_step(sweep, grasp.standoff / layout.voxel_mm) and every step in sweep.steps {
-    (sweep.leaves_grid or step.size > 0) and every voxel in step { is_inside(voxel, layout.bounds) }
-  }
+  has_every_step(sweep, grasp.standoff / layout.voxel_mm)
+    and (sweep.leaves_grid or closes_both_fingers(sweep))
+    and every step in sweep.steps {
+      (sweep.leaves_grid or step.size > 0)
+        and every voxel in step { is_inside(voxel, layout.bounds) }
+    }
+}
+
+fn closes_both_fingers(sweep: Sweep) -> Bool {
+  sweep.closing_fingers.any(fingers => fingers is :first | :both)
+    and sweep.closing_fingers.any(fingers => fingers is :second | :both)
 }
 
 // In floating point, 2.1 / 0.7 is just over 3, and that isn't a fourth move.

@@ -2,6 +2,7 @@ import codec
 import sha256
 import sim
 import tasks
+import ./grid { Fingers }
 import ./samples { at, cell_of, sweep_of }
 
 const cell_file: [u8] = embed "../testdata/cell.txt"
@@ -28,6 +29,12 @@ test "the model sweeps the standoff, each voxel of the approach, and the closing
   // A pad is 5 by 15. The closing covers x from 31 to 34, and from 45 to 49.
   expect sweep.steps.map(step => step.size) == [300, 320, 320, 320, 9 * 75]
   expect sweep.steps[0][0] == at(31, 38, 22) and not sweep.leaves_grid
+}
+
+test "the model says which finger sweeps each voxel of the closing" {
+  :ok(sweep) = open_scene().sweep(from_above(), bounds, 2.0) else panic("the model works")
+  expect sweep.closing_fingers
+    == sweep.steps[4].map(voxel => if voxel.x > 40 { Fingers.first } else { Fingers.second })
 }
 
 test "the model won't load a file that has changed" {
@@ -59,12 +66,20 @@ test "a sweep with a voxel outside the grid, or with an empty step, is stopped" 
 }
 
 test "a sweep that leaves the grid still can't have a voxel outside it" {
-  expect is_accepted(Sweep { steps: [[], [at(80)]], leaves_grid: true }, 0.0)
-  expect not is_accepted(Sweep { steps: [[], [at(81)]], leaves_grid: true }, 0.0)
+  expect is_accepted(sweep_of([[], [at(80)]], leaves_grid: true), 0.0)
+  expect not is_accepted(sweep_of([[], [at(81)]], leaves_grid: true), 0.0)
+}
+
+test "a sweep that stays in the grid is stopped if only one finger closes" {
+  first = each(Fingers.all)
+  second = each(Fingers.all)
+  leaves_grid = each(false, true)
+  sweep = Sweep { steps: [[at(0)], [at(0), at(1)]], closing_fingers: [first, second], leaves_grid }
+  expect is_accepted(sweep, 0.0) == (leaves_grid or first != second or first == :both)
 }
 
 fn sweep_with(steps: Size, leaves_grid: Bool) -> Sweep {
-  Sweep { steps: List.filled(steps, [at(0)]), leaves_grid }
+  sweep_of(List.filled(steps, [at(0)]), leaves_grid)
 }
 
 test "a sweep with a step too few or too many is stopped" {

@@ -1,5 +1,5 @@
 // Builds small cells and sweeps for the other tests.
-import ./grid { Cell, Run, Solid, Sweep, Voxel }
+import ./grid { Cell, Fingers, Run, Solid, Sweep, Voxel }
 
 const side = 8
 
@@ -23,4 +23,8 @@ pub fn cell_of(part: [Voxel], fixture: [Voxel]) -> Cell {
   Cell { part: solid_of(part), fixture: solid_of(fixture) }
 }
 
-pub fn sweep_of(take steps: List<List<Voxel>>) -> Sweep { Sweep { steps, leaves_grid: false } }
+// Both fingers sweep every voxel of the last step.
+pub fn sweep_of(take steps: List<List<Voxel>>, leaves_grid: Bool = false) -> Sweep {
+  closing_fingers = steps[steps.size - 1].map(_ => Fingers.both)
+  Sweep { steps, closing_fingers, leaves_grid }
+}

@@ -7,11 +7,11 @@ test "a clear sweep is usable, even with no room to spare" {
 }
 
 test "a clear sweep that leaves the grid isn't usable" {
-  expect judge(cell(), Sweep { steps: [[], [at(4)]], leaves_grid: true }) == :leaves_grid
+  expect judge(cell(), sweep_of([[], [at(4)]], leaves_grid: true)) == :leaves_grid
 }
 
 test "a contact rejects a sweep, whether or not it leaves the grid" {
-  sweep = Sweep { steps: [[at(0)], [at(4)], []], leaves_grid: each(false, true) }
+  sweep = sweep_of([[at(0)], [at(4)], []], leaves_grid: each(false, true))
   expect judge(cell(), sweep) is :rejected(Contact { step: 1, .. })
 }
 

@@ -29,7 +29,7 @@ def report(cell, grasps):
     part, fixture = voxels_of(cell.part), voxels_of(cell.fixture)
     gaps, rejected, unchecked = {}, [], []
     for name, grasp in grasps.items():
-        steps, leaves_grid = sweep(cell, grasp)
+        steps, _, leaves_grid = sweep(cell, grasp)
         closing = len(steps) - 1
         forbidden = [fixture | part] * closing + [fixture]
         swept = [(step, voxel) for step, voxels in enumerate(steps) for voxel in voxels]
@@ -61,7 +61,7 @@ def report(cell, grasps):
 
 
 def sweep(cell, grasp):
-    """Returns each step's voxels in order, and whether any outside the grid were left out."""
+    """Returns each step's voxels in order, each finger's in the closing, and if any left the grid."""
     half = grasp.opening / 2
 
     def swept(side, last_pad, to_go):
@@ -80,7 +80,7 @@ def sweep(cell, grasp):
     ]
 
     # A finger reaches each voxel after some travel, and goes no further than the part's first.
-    part, first_move = voxels_of(cell.part), {}
+    part, first_move, closings = voxels_of(cell.part), {}, []
     for side in (1, -1):
         outward = _axes(grasp.direction, side)[0]
         travels = [
@@ -91,11 +91,12 @@ def sweep(cell, grasp):
         for travel, voxel in travels:
             if travel <= stop:
                 first_move[voxel] = min(math.floor(travel), first_move.get(voxel, math.inf))
+        closings.append({voxel for travel, voxel in travels if travel <= stop})
     steps.append(sorted(first_move, key=lambda voxel: (first_move[voxel], voxel)))
 
     grid = voxels_of([[(0, side - 1) for side in cell.size]])
     inside = [[voxel for voxel in step if voxel in grid] for step in steps]
-    return inside, inside != steps
+    return inside, [closing & grid for closing in closings], inside != steps
 
 
 def _moves(distance):

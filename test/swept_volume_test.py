@@ -27,7 +27,7 @@ def in_row(*xs, z=10):
 
 class ByHand(unittest.TestCase):
     def test_the_fingers_come_down_and_close_on_the_part(self):
-        steps, leaves_grid = sweep(grid_with(part="9 10 10  10 10 10"), DOWN, 4, 10)
+        steps, _, leaves_grid = sweep(grid_with(part="9 10 10  10 10 10"), DOWN, 4, 10)
         self.assertEqual(steps[0], in_row(7, 13, z=12))
         self.assertEqual(steps[1], [(7, 10, 11), (7, 10, 12), (13, 10, 11), (13, 10, 12)])
         self.assertEqual(steps[2], [(7, 10, 10), (7, 10, 11), (13, 10, 10), (13, 10, 11)])
@@ -35,11 +35,19 @@ class ByHand(unittest.TestCase):
         self.assertFalse(leaves_grid)
 
     def test_each_finger_stops_at_the_part(self):
-        steps, _ = sweep(grid_with(part="8 10 10  11 10 10"), DOWN, 0, 14)
+        steps, _, _ = sweep(grid_with(part="8 10 10  11 10 10"), DOWN, 0, 14)
         self.assertEqual(steps, [in_row(6, 14), in_row(6, 7, 13, 14, 8, 12, 11)])
 
+    def test_each_finger_has_its_own_closing_and_they_can_share_the_middle(self):
+        for part, first, second in [
+            ("10 10 10", in_row(10, 11, 12, 13), in_row(7, 8, 9, 10)),
+            ("12 10 10", in_row(12, 13), in_row(7, 8, 9, 10)),
+            ("8 10 10  11 10 10", in_row(11, 12, 13), in_row(7, 8)),
+        ]:
+            self.assertEqual(sweep(grid_with(part), DOWN, 0, 10).closings, [set(first), set(second)])
+
     def test_jaws_close_horizontally_from_the_side(self):
-        steps, _ = sweep(grid_with(), (1, 0, 0), 6, 2)
+        steps, _, _ = sweep(grid_with(), (1, 0, 0), 6, 2)
         self.assertEqual(steps[0], [(7, 9, 10), (7, 11, 10)])
 
     def test_closed_jaws_still_have_a_closing_step(self):
@@ -76,12 +84,12 @@ class ByHand(unittest.TestCase):
             self.assertEqual(sweep(grid_with(), DOWN, 0, opening).steps[0], in_row(*xs))
 
     def test_the_slightest_standoff_has_a_step(self):
-        steps, _ = sweep(grid_with(), DOWN, 1e-8, 10)
+        steps, _, _ = sweep(grid_with(), DOWN, 1e-8, 10)
         self.assertEqual(steps[:-1], [[(7, 10, 10), (7, 10, 11), (13, 10, 10), (13, 10, 11)]] * 2)
 
     def test_a_huge_standoff_starts_outside_the_grid_even_for_the_longest_finger(self):
         grid = Grid("voxel 2\ngrid 3 1 40\ntarget 1 0 0\npart 1 0 0\nfinger 0 0 -40")
-        steps, _ = sweep(grid, DOWN, 2e6, 2)
+        steps, _, _ = sweep(grid, DOWN, 2e6, 2)
         self.assertEqual(steps[0], [])
         self.assertEqual(set().union(*steps), set(itertools.product((0, 2), [0], range(40))))
 
