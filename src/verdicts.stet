@@ -2,6 +2,7 @@
 import ./clearance { Gap, SquaredGap, is_narrowest, is_real_gap, narrowest_gap }
 import ./contact { Contact, first_contact, is_clear, is_first_contact }
 import ./grid { Cell, Sweep, has_voxels, is_in }
+import ./grip { has_grip }
 
 pub type Verdict = usable(Gap) | rejected(Contact) | leaves_grid
 
@@ -19,6 +20,13 @@ pub spec fn is_right(verdict: Verdict, cell: Cell, sweep: Sweep) -> Bool {
 pub fn judge(cell: Cell, sweep: Sweep) -> Verdict {
   proved require has_voxels(cell.part), sweep.leaves_grid or sweep.steps[0].size > 0
   claim is_right(result, cell, sweep)
+  claim (result is :usable(_))
+    == (is_clear(cell, sweep) and not sweep.leaves_grid and has_grip(cell, sweep))
+
+  // The robot never comes up empty from a usable grasp, with jaws that closed on air.
+  claim if result is :usable(_) {
+    any voxel in sweep.steps[sweep.closing_step()] { is_in(cell.part, voxel) }
+  }
 
   // A usable grasp never crashes into the fixture, or knocks the part on the way in.
   claim if result is :usable(_) {

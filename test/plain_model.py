@@ -27,13 +27,14 @@ def voxels_of(blocks):
 def report(cell, grasps):
     """Returns what the command prints for a dict of grasps by name."""
     part, fixture = voxels_of(cell.part), voxels_of(cell.fixture)
-    gaps, rejected, unchecked = {}, [], []
+    gaps, rejected, no_grip, unchecked = {}, [], [], []
     for name, grasp in grasps.items():
-        steps, _, leaves_grid = sweep(cell, grasp)
+        steps, closings, leaves_grid = sweep(cell, grasp)
         closing = len(steps) - 1
         forbidden = [fixture | part] * closing + [fixture]
         swept = [(step, voxel) for step, voxels in enumerate(steps) for voxel in voxels]
         contacts = [(step, voxel) for step, voxel in swept if voxel in forbidden[step]]
+        misses = sum(part.isdisjoint(voxels) for voxels in closings)
         if contacts:
             step, voxel = contacts[0]
             obstacle = "fixture" if voxel in fixture else "part"
@@ -41,6 +42,8 @@ def report(cell, grasps):
             rejected.append(f"{name}: meets the {obstacle} at step {when}, voxel {voxel}")
         elif leaves_grid:
             unchecked.append(f"{name}: the fingers leave the grid")
+        elif misses:
+            no_grip.append(f"{name}: {'neither' if misses == 2 else 'only one'} finger meets the part")
         else:
             gaps[name] = min(
                 sum(max(abs(a - b) - 1, 0) ** 2 for a, b in zip(voxel, other))
@@ -54,7 +57,9 @@ def report(cell, grasps):
         usable.append(f"{place}. {name}: {hundredths // 100}.{hundredths % 100:02} mm")
 
     text = "" if usable else "No grasp is usable.\n"
-    for title, lines in [("Usable, by clearance", usable), ("Rejected", rejected), ("Not checked", unchecked)]:
+    for title, lines in [
+        ("Usable, by clearance", usable), ("Rejected", rejected), ("No grip", no_grip), ("Not checked", unchecked),
+    ]:
         if lines:
             text += f"{title}:\n" + "".join(f"  {line}\n" for line in lines)
     return text
