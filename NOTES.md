@@ -2,7 +2,6 @@
 
 ## Open questions
 - **What if the model crashes on the same grasp every time?** There's then no verdict for it, and a ranking without it could be a different ranking. So the command names every such grasp, prints no report and exits with 3. Should it rank the others instead, and list that grasp as not checked?
-- **Should a grasp that closes on nothing be usable?** The spec only rejects contacts, so it is. Fingers that miss the part are often far from everything, so such a grasp can be ranked first. It could be rejected instead, or marked in the report.
 - **Should the model have a time limit?** It has none, so if it hangs, the command waits until it's stopped. A limit would also cut off a fine grid's sweep, which can take minutes.
 - **Should a crash as the model first starts get a second attempt?** It gets none. The runtime starts the model before any of the command's code, and exits with 2 if that fails, so mistakes in the input exit with 4. Trying again would take a second program that launches this one, and has the right to run programs. That would also cover a crash in the instant that the model is first given the cell's name, which exits with 101.
 - **What if the fingers leave the grid?** Nothing is known about the space outside it. A contact inside the grid still rejects the grasp. With no contact, it's listed as not checked, and isn't ranked.
@@ -15,9 +14,11 @@
 3. A rejection names the first step with a contact, and the first voxel in that step.
 4. A grasp's clearance is the real narrowest gap, and is never overstated.
 5. Every usable grasp is ranked once, by decreasing clearance, and ties keep their input order.
-6. A crash of the model never changes a verdict or the ranking.
+6. A crash of the model never changes a verdict, which list a grasp is in, or the ranking.
 7. No verdict rests on a voxel outside the grid.
 8. No verdict rests on a sweep with a step missing, and no grasp that leaves the grid is usable.
+9. A grasp is ranked exactly when it has no forbidden contact, stays in the grid, and both of its fingers meet the part as the jaws close.
+10. Every grasp is in the report exactly once, and one that collides is always under `Rejected:`.
 
 ## Other rules
 - Each finger closes until it meets the part or reaches the middle, and the part doesn't move. It also meets whatever it reaches within a millionth of a voxel of the part, so closing on a fixture that's flush with the part rejects the grasp.

@@ -1,6 +1,7 @@
 // Writes the ranking, and the reason for each grasp that isn't in it.
 import ./clearance { SquaredGap }
 import ./contact { Contact }
+import ./grip { Miss }
 import ./verdicts { Verdict, rank }
 
 // Rounds down to a hundredth, so that no clearance is overstated.
@@ -17,6 +18,11 @@ fn reason(contact: Contact) -> Text {
   "meets the {contact.obstacle.name} at step {step}, voxel ({voxel.x}, {voxel.y}, {voxel.z})"
 }
 
+table miss_reason(miss: Miss) -> Str {
+  :one_finger   => "only one finger meets the part"
+  :both_fingers => "neither finger meets the part"
+}
+
 fn section(title: Str, lines: [Text]) -> Text {
   if lines.is_empty() { return "" }
   "{title}:\n" + lines.map(line => "  {line}\n").join("")
@@ -25,7 +31,8 @@ fn section(title: Str, lines: [Text]) -> Text {
 pub fn write(names: [Text], verdicts: [Verdict], voxel_mm: F64) -> Text {
   require names.size == verdicts.size
 
-  var usable = List<Text>(), rejected = List<Text>(), unchecked = List<Text>()
+  var usable = List<Text>(), rejected = List<Text>()
+  var no_grip = List<Text>(), unchecked = List<Text>()
   for place, ranked in rank(verdicts) {
     clearance = millimeters(ranked.clearance, voxel_mm)
     usable.push("{place + 1}. {names[ranked.position]}: {clearance} mm")
@@ -35,6 +42,7 @@ pub fn write(names: [Text], verdicts: [Verdict], voxel_mm: F64) -> Text {
     match verdict {
       :usable(_) => {}
       :rejected(contact) => rejected.push("{names[position]}: {reason(contact)}")
+      :no_grip(miss) => no_grip.push("{names[position]}: {miss_reason(miss)}")
       :leaves_grid => unchecked.push("{names[position]}: the fingers leave the grid")
     }
   }
@@ -45,5 +53,8 @@ pub fn write(names: [Text], verdicts: [Verdict], voxel_mm: F64) -> Text {
     section("Usable, by clearance", usable)
   }
 
-  ranking + section("Rejected", rejected) + section("Not checked", unchecked)
+  ranking
+    + section("Rejected", rejected)
+    + section("No grip", no_grip)
+    + section("Not checked", unchecked)
 }

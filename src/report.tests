@@ -33,15 +33,20 @@ test "each grasp is listed once, under its own name" {
     :rejected(Contact { step: 7, is_closing: true, voxel: at(1, 2, 3), obstacle: :fixture }),
     usable(4),
     :rejected(Contact { step: 0, is_closing: false, voxel: at(4, 5, 6), obstacle: :part }),
+    :no_grip(:one_finger),
+    :no_grip(:both_fingers),
   ]
 
-  expect write(["a", "b", "c", "d", "e"], verdicts, 1.5) == """
+  expect write(["a", "b", "c", "d", "e", "f", "g"], verdicts, 1.5) == """
     Usable, by clearance:
       1. d: 3.00 mm
       2. b: 1.50 mm
     Rejected:
       c: meets the fixture at step 7 (closing), voxel (1, 2, 3)
       e: meets the part at step 0, voxel (4, 5, 6)
+    No grip:
+      f: only one finger meets the part
+      g: neither finger meets the part
     Not checked:
       a: the fingers leave the grid
 

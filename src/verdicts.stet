@@ -2,17 +2,20 @@
 import ./clearance { Gap, SquaredGap, is_narrowest, is_real_gap, narrowest_gap }
 import ./contact { Contact, first_contact, is_clear, is_first_contact }
 import ./grid { Cell, Sweep, has_voxels, is_in }
-import ./grip { has_grip }
+import ./grip { Miss, find_miss, has_grip, is_real_miss }
 
-pub type Verdict = usable(Gap) | rejected(Contact) | leaves_grid
+pub type Verdict = usable(Gap) | rejected(Contact) | no_grip(Miss) | leaves_grid
 
 pub spec fn is_right(verdict: Verdict, cell: Cell, sweep: Sweep) -> Bool {
   match verdict {
     :usable(gap) => is_clear(cell, sweep)
       and not sweep.leaves_grid
+      and has_grip(cell, sweep)
       and is_real_gap(cell, sweep, gap)
       and is_narrowest(cell, sweep, gap)
     :rejected(contact) => is_first_contact(cell, sweep, contact)
+    :no_grip(miss) =>
+      is_clear(cell, sweep) and not sweep.leaves_grid and is_real_miss(cell, sweep, miss)
     :leaves_grid => is_clear(cell, sweep) and sweep.leaves_grid
   }
 }
@@ -40,6 +43,7 @@ pub fn judge(cell: Cell, sweep: Sweep) -> Verdict {
 
   if first_contact(cell, sweep) is some(contact) { return :rejected(contact) }
   if sweep.leaves_grid { return :leaves_grid }
+  if find_miss(cell, sweep) is some(miss) { return :no_grip(miss) }
 
   gap = narrowest_gap(cell, sweep)
 

@@ -15,6 +15,12 @@ test "a contact rejects a sweep, whether or not it leaves the grid" {
   expect judge(cell(), sweep) is :rejected(Contact { step: 1, .. })
 }
 
+test "a sweep that closes on nothing has no grip, unless it collides or leaves the grid" {
+  expect judge(cell(), sweep_of([[at(0)], [at(1)]])) == :no_grip(:both_fingers)
+  expect judge(cell(), sweep_of([[at(0)], [at(7)]])) is :rejected(_)
+  expect judge(cell(), sweep_of([[at(0)], [at(1)]], leaves_grid: true)) == :leaves_grid
+}
+
 fn usable(squared: SquaredGap) -> Verdict {
   :usable(Gap { step: 0, swept: at(0), occupied: at(0), squared })
 }
