@@ -53,6 +53,34 @@ test "each grasp is listed once, under its own name" {
     """
 }
 
+// Returns the heading above each line that has this name.
+fn headings_of(name: Str, report: Str) -> List<Text> {
+  var heading = "", headings = List<Text>()
+  for line in report.lines() {
+    if not line.starts_with(" ") { heading = line }
+    if line.contains(" {name}: ") { headings.push(heading) }
+  }
+
+  headings
+}
+
+test "any verdicts put each grasp in exactly one list, which is its verdict's" (
+  verdicts: List<Verdict>,
+) {
+  names = List.filled_by(verdicts.size, position => "g{position}")
+  report = write(names, verdicts, 1.0)
+  for position, verdict in verdicts {
+    heading = match verdict {
+      :usable(_) => "Usable, by clearance:"
+      :rejected(_) => "Rejected:"
+      :no_grip(_) => "No grip:"
+      :leaves_grid => "Not checked:"
+    }
+
+    expect headings_of(names[position], report) == [heading]
+  }
+}
+
 test "an empty ranking is pointed out" {
   expect write(["a"], [:leaves_grid], 1.0)
     == "No grasp is usable.\nNot checked:\n  a: the fingers leave the grid\n"

@@ -17,7 +17,7 @@ fn three_grasps() -> List<Grasp> {
   grasp_file.parse("name,dx,dy,dz,standoff,opening\na,0,0,-1,2,30\nb,0,0,-1,2,10\nc,0,0,-1,2,40")
 }
 
-type Fault = crashes | raises | garbles | strays | loses_closing
+type Fault = crashes | raises | garbles | strays | loses_closing | loses_finger
 
 port Faults {
   next() -> Fault?
@@ -44,6 +44,8 @@ Faulty is Model {
       :garbles => :malformed
       :strays => :ok(sweep_of([[at(0)], [at(0)], [at(-1)]]))
       :loses_closing => :ok(sweep_of([[at(0)], [at(0)]]))
+      :loses_finger =>
+        :ok(Sweep { ..sweep_of([[at(0)], [at(0)], [at(0)]]), closing_fingers: [:first] })
     }
   }
 }

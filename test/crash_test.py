@@ -9,14 +9,15 @@ import time
 import unittest
 from pathlib import Path
 
-CELL = (Path(__file__).resolve().parent.parent / "testdata" / "cell.txt").read_text()
+TESTDATA = Path(__file__).resolve().parent.parent / "testdata"
+CELL = (TESTDATA / "cell.txt").read_text()
 GRASPS = "name,dx,dy,dz,standoff,opening\n" + "".join(
     f"g{n},{n % 5 - 2},{n % 3 - 1},-4,40,{20 + n % 40}\n" for n in range(120)
 )
 
 
-def start(grasps=GRASPS):
-    Path("cell.txt").write_text(CELL)
+def start(grasps=GRASPS, cell=CELL):
+    Path("cell.txt").write_text(cell)
     Path("grasps.csv").write_text(grasps)
     command = [os.environ["PROGRAM"], "cell.txt", "grasps.csv"]
     return subprocess.Popen(command, stdout=subprocess.PIPE, stderr=subprocess.PIPE, text=True)
@@ -57,6 +58,21 @@ class Crashes(unittest.TestCase):
         os.kill(next(models), signal.SIGKILL)
         report, errors = program.communicate()
         self.assertEqual(errors.count("killed by signal"), 2)
+        self.assertEqual((program.returncode, report), (0, expected))
+
+    def test_a_crash_leaves_each_grasp_in_its_list(self):
+        tube = (TESTDATA / "tube.txt").read_text()
+        grasps = "name,dx,dy,dz,standoff,opening\n" + "".join(
+            f"g{n},0,0,-1,{60 if n % 7 == 0 else 40},{10 + n % 5 * 15}\n" for n in range(60)
+        )
+        expected, _ = start(grasps, tube).communicate()
+        for title in ["Usable", "Rejected", "No grip", "Not checked"]:
+            self.assertIn(title, expected)
+
+        program = start(grasps, tube)
+        os.kill(next(busy_models(program)), signal.SIGKILL)
+        report, errors = program.communicate()
+        self.assertEqual(errors.count("killed by signal"), 1)
         self.assertEqual((program.returncode, report), (0, expected))
 
     def test_a_crash_as_the_model_restarts_is_tried_again(self):
