@@ -24,6 +24,7 @@
 - Each finger closes until it meets the part or reaches the middle, and the part doesn't move. It also meets whatever it reaches within a millionth of a voxel of the part, so closing on a fixture that's flush with the part rejects the grasp.
 - A finger sweeps every voxel that it overlaps, however slightly, but not one that it only rests against. So a usable grasp can have a clearance of 0.
 - Within a step, the first voxel is the one with the lowest x, then y, then z. In the closing step, that only decides among those reached in the same voxel's length of travel.
+- A finger never closes past the middle, so one that first touches the part just as it gets there doesn't press into it, and doesn't meet it.
 - A voxel that's both part and fixture counts as fixture.
 - Clearances are ranked exactly, and shown rounded down to 0.01 mm. Rejected and unchecked grasps are listed in input order.
 - An exception in the model is treated as a crash.

@@ -1,5 +1,5 @@
 # sweepcheck
-Ranks a parallel-jaw gripper's candidate grasps by clearance, and rejects those that collide. A voxel model in Python, in model/, works out what the fingers sweep. The command judges each sweep.
+Ranks a parallel-jaw gripper's candidate grasps by clearance, rejects those that collide, and sets aside those that wouldn't grip the part. A voxel model in Python, in model/, works out what the fingers sweep. The command judges each sweep.
 
 Building it needs Python 3.11 or later and a C compiler. Keep the whole of out/ together.
 
@@ -21,6 +21,15 @@ Not checked:
 ```
 
 Step 0 is the open fingers at the standoff. Each later step moves them one voxel's length, or what's left of the way, and the last step closes the jaws. Clearance is the narrowest gap between a swept voxel and the fixture, or the part before the jaws close. Only the fingers are checked, and not the palm or the arm.
+
+A grasp is usable only if both fingers meet the part as the jaws close. A finger meets the part if it sweeps one of the part's voxels in that step, and both may meet the same voxel. Sliding along the part's surface doesn't count, but a pad that starts at rest on the part presses into it, and does. A grasp that's rejected or leaves the grid is listed as that, whether or not it would have gripped. Any other that misses has no rank and no clearance. It's listed in input order under `No grip:`, between `Rejected:` and `Not checked:`, with `neither finger meets the part` or `only one finger meets the part`. In [testdata/tube.txt](testdata/tube.txt), for example, an opening of 10 mm from above goes down the bore:
+
+```text
+Usable, by clearance:
+  1. outside: 4.00 mm
+No grip:
+  narrow: neither finger meets the part
+```
 
 If the model crashes, it's started again and reloads the cell. Each grasp gets three attempts. The exception is a crash as the model first starts, in about the first 30 ms, which ends the run with no report.
 
@@ -62,20 +71,24 @@ This is a text file, like [testdata/cell.txt](testdata/cell.txt), in which `#` s
 These hold for any cell and sweeps that the model returns, in a run that doesn't panic.
 - A grasp is rejected exactly when its sweep meets the fixture at any step, or the part before the last step.
 - A rejection has the first step with a contact, and the first such voxel in the model's list for that step.
-- Any other grasp is usable, unless the model says that it leaves the grid. Its clearance, in voxels, is exactly the narrowest gap.
+- A grasp that isn't rejected is not checked exactly when the model says that it leaves the grid.
+- Any other grasp is usable exactly when each finger sweeps a voxel of the part in the last step. If not, it has no grip, and its verdict is right about whether one finger missed or both.
+- A usable grasp's clearance, in voxels, is exactly the narrowest gap.
 - The ranking has every usable grasp once, and no others, by decreasing clearance. Ties keep their input order.
 - However the model crashes, either there are no verdicts, or every grasp has the right verdict for a sweep that the model returned for it. That sweep passed the checks below, against the bounds and the voxel's length of the cell that it's judged in.
 - At most one report is printed, and it's made from those verdicts, for all the grasps that were read. Apart from `--help`, the exit code is 0 only if all of it was written.
 
-**Where the proofs stop.** They take the model's word for the cell, for the voxels in each step and their order, and for whether the fingers leave the grid. So they don't show that the last step is really the closing, or that the voxel's length is the one in the file. They don't cover the report's text, not even that it lists the ranking in its proved order, and they don't show that there's ever a report.
+**Where the proofs stop.** They take the model's word for the cell, for the voxels in each step and their order, for which finger sweeps each voxel of the last step, and for whether the fingers leave the grid. So they don't show that the last step is really the closing, or that the voxel's length is the one in the file. They don't cover the report's text, not even that it lists the ranking in its proved order, and they don't show that there's ever a report.
 
 **Checked on every answer from the model.** An answer that fails is treated as a crash.
 - The cell has a part, its voxels are inside the grid's bounds, and a voxel's length is finite and above 0.
 - Each swept voxel is inside those bounds, and a sweep that stays in the grid has no empty step.
+- Each voxel of the last step is marked with the finger or fingers that sweep it, and in a sweep that stays in the grid, each finger sweeps some voxel there.
 - A sweep has exactly one step for the start, one for each voxel's length of the standoff, and one for the closing. The formula for that count is only tested.
 
 **Only tested.**
 - The model's geometry, by cases worked by hand, and voxel for voxel against a slow, exact model in test/plain_model.py, on random cells and grasps. It ignores an overlap of less than a billionth of a voxel.
-- Reading both files, converting to millimeters, and writing the report. The built command's whole report is compared with the exact model's too.
+- Which voxels each finger sweeps as it closes, in the same two ways. So it's only tested that sliding along the part doesn't count, and that a resting pad does.
+- Reading both files, converting to millimeters, and writing the report. The built command's whole report is compared with the exact model's too. That each grasp is listed exactly once, under its verdict's heading, is also tested on generated verdicts.
 - That the model gives the same cell and the same sweeps after a crash. Tests kill the real one as it sweeps, as it restarts and after the report.
 - Which of the exit codes from 1 to 4 a failure gets.

@@ -1,6 +1,6 @@
 // sweepcheck CELL GRASPS
 //
-// Ranks the usable grasps by clearance, and says why each of the others was rejected.
+// Ranks the usable grasps by clearance, and says why each of the others isn't usable.
 import cli
 import codec
 import grants
