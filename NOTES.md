@@ -1,12 +1,7 @@
 # Notes
 
 ## Open questions
-- **What if the model crashes on the same grasp every time?** There's then no verdict for it, and a ranking without it could be a different ranking. So the command names every such grasp, prints no report and exits with 3. Should it rank the others instead, and list that grasp as not checked?
-- **Should the model have a time limit?** It has none, so if it hangs, the command waits until it's stopped. A limit would also cut off a fine grid's sweep, which can take minutes.
-- **Should a crash as the model first starts get a second attempt?** It gets none. The runtime starts the model before any of the command's code, and exits with 2 if that fails, so mistakes in the input exit with 4. Trying again would take a second program that launches this one, and has the right to run programs. That would also cover a crash in the instant that the model is first given the cell's name, which exits with 101.
-- **What if the fingers leave the grid?** Nothing is known about the space outside it. A contact inside the grid still rejects the grasp. With no contact, it's listed as not checked, and isn't ranked.
-- **Where is the grasp, and which way do the jaws close?** A grasp has no position or roll. So the cell file gives one target for them all, and the jaws close horizontally, across the approach. For a vertical approach, they close along x. So the jaws have to turn suddenly at some tilt, and that's put at a millionth of a radian, above the rounding of even a 32-bit float. Should a grasp have a roll instead?
-- **What is clearance?** It's taken to be the narrowest gap between a swept voxel and a voxel that the fingers may not meet at that step. The grid's edge doesn't count, though nothing is known beyond it.
+None.
 
 ## Rules that must always hold
 1. A grasp whose fingers meet anything before the jaws close is rejected.
@@ -21,6 +16,8 @@
 10. Every grasp is in the report exactly once, and one that collides is always under `Rejected:`.
 
 ## Other rules
+- If a grasp crashes the model in all three attempts, there's no report, and every such grasp is named. A ranking without it could be a different ranking.
+- Nothing is known about the space outside the grid. A contact inside the grid still rejects a grasp that leaves it, and with no contact, the grasp is listed under `Not checked:`. The grid's edge doesn't count toward clearance.
 - Each finger closes until it meets the part or reaches the middle, and the part doesn't move. It also meets whatever it reaches within a millionth of a voxel of the part, so closing on a fixture that's flush with the part rejects the grasp.
 - A finger sweeps every voxel that it overlaps, however slightly, but not one that it only rests against. So a usable grasp can have a clearance of 0.
 - Within a step, the first voxel is the one with the lowest x, then y, then z. In the closing step, that only decides among those reached in the same voxel's length of travel.

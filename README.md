@@ -31,7 +31,7 @@ No grip:
   narrow: neither finger meets the part
 ```
 
-If the model crashes, it's started again and reloads the cell. Each grasp gets three attempts. The exception is a crash as the model first starts, in about the first 30 ms, which ends the run with no report.
+If the model crashes, it's started again and reloads the cell. Each grasp gets three attempts. The exception is a crash as the model first starts, in about the first 30 ms, or as it's first given the cell's name, which ends the run with no report. The model has no time limit, so if it hangs, the command waits until it's stopped.
 
 | Exit code | Meaning |
 |-|-|
