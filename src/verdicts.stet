@@ -28,7 +28,7 @@ pub fn judge(cell: Cell, sweep: Sweep) -> Verdict {
 
   // The robot never comes up empty from a usable grasp, with jaws that closed on air.
   claim if result is :usable(_) {
-    any voxel in sweep.steps[sweep.closing_step()] { is_in(cell.part, voxel) }
+    any voxel in sweep.steps[sweep.steps.size - 1] { is_in(cell.part, voxel) }
   }
 
   // A usable grasp never crashes into the fixture, or knocks the part on the way in.
