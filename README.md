@@ -71,7 +71,7 @@ This is a text file, like [testdata/cell.txt](testdata/cell.txt), in which `#` s
 These hold for any cell and sweeps that the model returns, in a run that doesn't panic.
 - A grasp is rejected exactly when its sweep meets the fixture at any step, or the part before the last step.
 - A rejection has the first step with a contact, and the first such voxel in the model's list for that step.
-- A grasp that isn't rejected is not checked exactly when the model says that it leaves the grid.
+- One that isn't rejected is set aside as unchecked exactly when the model says that it leaves the grid.
 - Any other grasp is usable exactly when each finger sweeps a voxel of the part in the last step. If not, it has no grip, and its verdict is right about whether one finger missed or both.
 - A usable grasp's clearance, in voxels, is exactly the narrowest gap.
 - The ranking has every usable grasp once, and no others, by decreasing clearance. Ties keep their input order.
