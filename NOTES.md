@@ -14,6 +14,8 @@ None.
 8. No verdict rests on a sweep with a step missing, and no grasp that leaves the grid is usable.
 9. A grasp is ranked exactly when it has no forbidden contact, stays in the grid, and both of its fingers meet the part as the jaws close.
 10. Every grasp is in the report exactly once, and one that collides is always under `Rejected:`.
+11. A grasp is judged at exactly the pose that its own row gives, whatever the other rows say and however the model crashes. A pose that's half given is never judged.
+12. The same pose gets the same verdict however it's written: by a grip point or by moving the cell's target, by a roll or by a jaw direction.
 
 ## Other rules
 - If a grasp crashes the model in all three attempts, there's no report, and every such grasp is named. A ranking without it could be a different ranking.
@@ -27,4 +29,8 @@ None.
 - An exception in the model is treated as a crash.
 - The cell has to be a file and not a pipe. Its path has to be UTF-8, and can't be one such as /dev/stdin. If it has changed when the model reloads it, there's no report, and the exit code is 3.
 - A cell is refused if its diagonal is too long for a float, in hundredths of a millimeter.
-- A grasps file with no grasps is refused. Columns with other names are ignored.
+- A grasps file with no grasps is refused, and so is one in which two columns have the same name, even if they'd be ignored.
+- A column's name has to match in case, so `Roll` is ignored. Each ignored column that has a name is named once on standard error, even if the run then fails.
+- A grip point outside the grid is a mistake in the input. One within a billionth of a voxel of the outer face counts as on it, and so as inside.
+- A jaw direction less than 1 degree from the line of the approach is a mistake in the input. One that falls short by under a trillionth of a degree is put down to rounding, and allowed.
+- Whole turns are taken off a roll as it's written, before it's rounded to a float, so `3.6e300` is no roll at all. As in any column, a number too large for a float is refused.
