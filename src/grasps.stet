@@ -34,12 +34,27 @@ pub Invalid is Shown {
   }
 }
 
-pub fn parse(text: Str) -> List<Grasp> {
-  var grasps = List<Grasp>(), names = Set<Text>()
+fn reader_of(text: Str) -> csv.Reader {
   var reader = csv.named_reader(text, ',')
   reader.rename_columns(name => name.trim())
+  reader
+}
+
+// Returns the names in the header that `parse` has no use for.
+pub fn ignored_columns(text: Str) -> List<Text> {
+  known = csv.column_names<Grasp>()
+  reader_of(text).names.filter(name => not name.is_empty() and not known.has(name))
+}
+
+pub fn parse(text: Str) -> List<Grasp> {
+  var grasps = List<Grasp>(), names = Set<Text>()
+  var reader = reader_of(text)
   while reader.next() {
-    grasp = reader.decode<Grasp>(csv.RecordOptions { trim_cells: true })
+    grasp = reader.decode<Grasp>(csv.RecordOptions { trim_cells: true }) catch e {
+      // The hint would name the ignored columns a second time.
+      fail csv.RecordError { ..e, hint: "" }
+    }
+
     if grasp.dx == 0.0 and grasp.dy == 0.0 and grasp.dz == 0.0 {
       fail Invalid.no_direction(reader.line)
     }

@@ -13,6 +13,12 @@ test "grasps are read in order, with columns found by name" {
   ]
 }
 
+test ignored_columns {
+  ""     => []
+  header => []
+  " score ,name,,dx,dy,dz, ,Opening,standoff" => ["score", "Opening"]
+}
+
 test refusal {
   ""                                  => "there are no grasps"
   header                              => "there are no grasps"

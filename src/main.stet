@@ -33,9 +33,17 @@ data Failure { problem: Problem, messages: List<Text> }
 
 fn bad_input(take message: Text) -> Failure { Failure { problem: :bad_input, messages: [message] } }
 
+fn say(message: Str) { Log.line("sweepcheck: {system.unquoted_line(message)}") }
+
 fn read_grasps(file: cli.File) -> List<Grasp> {
   text = io.read_text(file.path()) catch e { fail bad_input("{e.unquoted()}") }
-  grasps.parse(text) catch e { fail bad_input("{file}: {e}") }
+  {
+    // These come first, since a misspelled column may be the cause of a mistake.
+    for column in grasps.ignored_columns(text) { say("{file}: ignoring the column {column}") }
+    grasps.parse(text)
+  } catch e {
+    fail bad_input("{file}: {e}")
+  }
 }
 
 fn digest_of(file: cli.File) -> Text {
@@ -117,7 +125,7 @@ fn command() -> u8 {
   }
 
   run(options) catch failure {
-    for message in failure.messages { Log.line("sweepcheck: {system.unquoted_line(message)}") }
+    for message in failure.messages { say(message) }
     return failure.problem.exit_code
   }
 

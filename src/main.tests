@@ -60,6 +60,31 @@ test "a mistake in the grasps is named" {
   expect Log.lines == ["sweepcheck: grasps.csv: dx, dy and dz can't all be 0, on line 2"]
 }
 
+test "each ignored column is named once, and changes nothing else" {
+  expect command() == 0
+  report = copy Stdout.out
+
+  Fs.files["grasps.csv"] = concat([
+    "rol,name,dx,dy,dz,standoff,opening,,\"two\nlines\"\n",
+    "90,a,0,0,-1,2,30,,\n90,b,0,0,-1,2,10,,\n90,c,0,0,-1,2,40,,\n",
+  ])
+
+  expect command() == 0 and Stdout.out == report + report
+  expect Log.lines == [
+    "sweepcheck: grasps.csv: ignoring the column rol",
+    `sweepcheck: grasps.csv: ignoring the column two\x0alines`,
+  ]
+}
+
+test "a misspelled column is named beside the mistake that it causes" {
+  Fs.files["grasps.csv"] = concat(["name,dx,dy,dz,standoff,openin\na,0,0,-1,2,30\n"])
+  expect command() == 4 and Stdout.out == ""
+  expect Log.lines == [
+    "sweepcheck: grasps.csv: ignoring the column openin",
+    "sweepcheck: grasps.csv: opening: there's no column with this name, on line 2",
+  ]
+}
+
 test "a standoff with too many steps to count is refused" {
   standoff = each("2000001", "1e308")
   Fs.files["grasps.csv"] = concat([header, "a,0,0,-1,2,30\nb,0,0,-1,{standoff},30\n"])

@@ -57,6 +57,14 @@ awk '{ printf "%s%s", $0, /# clamp/ ? "\r" : "\n" }' cell.txt > mixed.txt
 expect_exit 0 mixed.txt grasps.csv
 diff sample_report out
 
+# An ignored column changes neither the report nor the exit code, even if it can't be named.
+sed '1s/$/,score/; 2,$s/$/,1/' grasps.csv > scored.csv
+expect_exit 0 cell.txt scored.csv
+diff sample_report out
+echo 'sweepcheck: scored.csv: ignoring the column score' | diff - err
+"$PROGRAM" cell.txt scored.csv > out 2> /dev/full
+diff sample_report out
+
 printf 'voxel 1\ngrid 4 4\n' > bad.txt
 expect_exit 4 bad.txt grasps.csv
 echo 'sweepcheck: bad.txt: grid: expected x, y and z as whole numbers, on line 2' | diff - err
