@@ -25,15 +25,20 @@ GRID_AXES = ((1, 0, 0), (0, 1, 0), (0, 0, 1))
 Sweep = namedtuple("Sweep", "steps closings leaves_grid")
 
 
-def sweep(grid, direction, standoff_mm, opening_mm):
-    """Returns the fingers at the standoff, each voxel's length of the approach, and the closing."""
+def sweep(grid, direction, standoff_mm, opening_mm, grip_point_mm=(0, 0, 0)):
+    """Returns the fingers at the standoff, each voxel's length of the approach, and the closing.
+
+    The grip point is measured from the center of the target voxel, and has to be in the grid.
+    """
     # Beyond this, no part of a finger is in the grid, so there's nothing to sweep.
     reach = 2 * grid.diagonal + 1
     standoff = standoff_mm / grid.voxel_mm
     half_opening = min(opening_mm / grid.voxel_mm / 2, reach)
+    grip_point = [center + mm / grid.voxel_mm for center, mm in zip(grid.target, grip_point_mm)]
 
     outward, across, back = _gripper_axes(direction)
-    fingers = [_Finger(grid, (side, across, back)) for side in (outward, _scaled(outward, -1))]
+    sides = outward, _scaled(outward, -1)
+    fingers = [_Finger(grid, grip_point, (side, across, back)) for side in sides]
 
     steps = []
     for distances in [(standoff, standoff), *_moves_to_zero(standoff)]:
@@ -82,8 +87,9 @@ def _gripper_axes(direction):
 
 
 class _Finger:
-    def __init__(self, grid, axes):
+    def __init__(self, grid, grip_point, axes):
         self.grid = grid
+        self.grip_point = grip_point
         self.axes = axes
         self.has_left_grid = False
 
@@ -124,7 +130,7 @@ class _Finger:
 
     def _span(self, line, low, high):
         """Returns where on a line a voxel's center has to be, for it to overlap the box there."""
-        start = end = _dot(line, self.grid.target)
+        start = end = _dot(line, self.grip_point)
         for axis, near, far in zip(self.axes, low, high):
             slope = _dot(line, axis)
             start += min(slope * near, slope * far)

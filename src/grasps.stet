@@ -1,8 +1,8 @@
 // Reads the candidate grasps, which are the rows of a CSV file.
 import csv
+import ./pose { Component, Pose }
 
 type Name = Text where is_printable(it), "can't be blank or have control characters"
-type Component = F64 where it.is_finite(), "must be a finite number"
 type Millimeters = F64 where it.is_finite() and it >= 0.0, "must be a length of 0 or more"
 
 // A line break in a name could pass for another line of the report.
@@ -18,9 +18,10 @@ pub data Grasp {
   dz: Component,
   standoff: Millimeters,
   opening: Millimeters,
+  pose: Pose = Pose {},
 }
 
-Grasp is csv.Csv
+Grasp is csv.Csv { skip pose }
 
 pub type Invalid = no_grasps | no_direction(line: Size) | repeated_name(line: Size)
 
@@ -42,15 +43,16 @@ fn reader_of(text: Str) -> csv.Reader {
 
 // Returns the names in the header that `parse` has no use for.
 pub fn ignored_columns(text: Str) -> List<Text> {
-  known = csv.column_names<Grasp>()
+  known = csv.column_names<Grasp>() + pose.columns()
   reader_of(text).names.filter(name => not name.is_empty() and not known.has(name))
 }
 
 pub fn parse(text: Str) -> List<Grasp> {
   var grasps = List<Grasp>(), names = Set<Text>()
   var reader = reader_of(text)
+  pose.check_header(reader.names)
   while reader.next() {
-    grasp = reader.decode<Grasp>(csv.RecordOptions { trim_cells: true }) catch e {
+    var grasp = reader.decode<Grasp>(csv.RecordOptions { trim_cells: true }) catch e {
       // The hint would name the ignored columns a second time.
       fail csv.RecordError { ..e, hint: "" }
     }
@@ -59,6 +61,7 @@ pub fn parse(text: Str) -> List<Grasp> {
       fail Invalid.no_direction(reader.line)
     }
 
+    grasp.pose = pose.read_pose(reader)
     if names.has(grasp.name) { fail Invalid.repeated_name(reader.line) }
     names.add(grasp.name)
     grasps.push(grasp)

@@ -1,3 +1,5 @@
+import ./pose { Vector }
+
 const header = "name,dx,dy,dz,standoff,opening\n"
 
 fn refusal(text: Str) -> Text {
@@ -32,4 +34,39 @@ test refusal {
   header + "a,0,0,1,1e999,1"          => "standoff: must be a number, on line 2"
   header + "a,0,0,1,1"                => "a row has a different number of cells than the header, on line 2"
   "name,dx,dy,dz,standoff\na,0,0,1,1" => "opening: there's no column with this name, on line 2"
+}
+
+// Returns a file whose grasps differ only in these columns.
+fn file_with(columns: Str, rows: [Str]) -> Text {
+  var text = "{columns},{header}"
+  for number, row in rows { text.add("{row},g{number},0,0,-1,1,1\n") }
+  text
+}
+
+fn poses(columns: Str, rows: [Str]) -> List<Pose> {
+  parse(file_with(columns, rows)).map(grasp => grasp.pose)
+}
+
+fn pose_refusal(columns: Str, rows: [Str]) -> Text { refusal(file_with(columns, rows)) }
+
+test "each row has its own grip point, and a blank one is the target" {
+  expect poses("z, x ,y", ["3, -1.5 ,2e1", " ,,\t", "0,0,0.25"]) == [
+    Pose { grip_point: Vector { x: -1.5, y: 20.0, z: 3.0 } },
+    Pose { grip_point: Vector { x: 0.0, y: 0.0, z: 0.0 } },
+    Pose { grip_point: Vector { x: 0.0, y: 0.25, z: 0.0 } },
+  ]
+}
+
+test "a pose's columns aren't ignored" { expect ignored_columns(file_with("x,y,z,X", [])) == ["X"] }
+
+test pose_refusal {
+  "x,y", []                  => "z: there's no column with this name, and x, y and z go together"
+  "z", [""]                  => "x: there's no column with this name, and x, y and z go together"
+  "x,y,z", ["1,2,3", ",2,3"] => "x: can't be blank unless x, y and z all are, on line 3"
+  "x,y,z", ["0, ,"]          => "y: can't be blank unless x, y and z all are, on line 2"
+  "x,y,z", ["1,2,"]          => "z: can't be blank unless x, y and z all are, on line 2"
+  "x,y,z", ["nan,2,3"]       => "x: must be a finite number, on line 2"
+  "x,y,z", ["1,-inf,3"]      => "y: must be a finite number, on line 2"
+  "x,y,z", ["1,2,1e999"]     => "z: must be a finite number, on line 2"
+  "x,y,z", [",,3 mm"]        => "z: must be a finite number, on line 2"
 }

@@ -97,6 +97,10 @@ fn run(options: Options) {
     if not model.has_countable_steps(grasp, layout.voxel_mm) {
       fail bad_input("{options.grasps}: {grasp.name}: the standoff is over a million voxels")
     }
+
+    if not model.has_grip_point_inside(grasp, layout) {
+      fail bad_input("{options.grasps}: {grasp.name}: the grip point is outside the grid")
+    }
   }
 
   verdicts = survey.judge_all(scene, layout, candidates) catch unswept {

@@ -92,6 +92,16 @@ test "a standoff with too many steps to count is refused" {
   expect Log.lines == ["sweepcheck: grasps.csv: b: the standoff is over a million voxels"]
 }
 
+test "a grip point outside the grid is refused before any grasp is swept" {
+  point = each("81.1,0,0", "0,-81.1,0", "0,0,79.1", "0,0,-41.1", "-1.7e308,0,0")
+  Fs.files["grasps.csv"] =
+    concat(["x,y,z,", header, "81,-81,79,a,0,0,-1,2,30\n{point},b,0,0,-1,2,30\n"])
+
+  expect command() == 4 and Stdout.out == ""
+  expect Log.lines == ["sweepcheck: grasps.csv: b: the grip point is outside the grid"]
+  expect Model.sweep never called
+}
+
 test "a missing file is named" {
   Env.arguments = each(["missing", "grasps.csv"], ["testdata/cell.txt", "missing"])
   expect command() == 4 and Log.lines == ["sweepcheck: missing: no such file or folder"]

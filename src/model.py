@@ -41,16 +41,26 @@ class Scene:
         except voxel_grid.FormatError as error:
             return Loaded.invalid(str(error))
         cell = Cell(part=_solid(grid.part), fixture=_solid(grid.fixture))
-        return Loaded.valid(Layout(grid.voxel_mm, Bounds(*grid.size), cell))
+        return Loaded.valid(Layout(grid.voxel_mm, Bounds(*grid.size), Voxel(*grid.target), cell))
 
     def sweep(self, grasp, _bounds, _voxel_mm):
         direction = (grasp.dx, grasp.dy, grasp.dz)
-        swept = swept_volume.sweep(self.grid, direction, grasp.standoff, grasp.opening)
+        swept = swept_volume.sweep(
+            self.grid,
+            direction,
+            grasp.standoff,
+            grasp.opening,
+            grip_point_mm=_triple(grasp.pose.grip_point),
+        )
         return Sweep(
             steps=[[Voxel(*voxel) for voxel in step] for step in swept.steps],
             closing_fingers=[_fingers(voxel, *swept.closings) for voxel in swept.steps[-1]],
             leaves_grid=swept.leaves_grid,
         )
+
+
+def _triple(vector):
+    return vector.x, vector.y, vector.z
 
 
 def _fingers(voxel, first, second):

@@ -10,7 +10,7 @@ pub data Bounds { x: Size, y: Size, z: Size }
 
 pub type VoxelLength = F64 where it.is_finite() and it > 0.0
 
-pub data Layout { voxel_mm: VoxelLength, bounds: Bounds, cell: Cell }
+pub data Layout { voxel_mm: VoxelLength, bounds: Bounds, target: Voxel, cell: Cell }
 pub type Loaded = valid(Layout) | invalid(Text)
 
 // The cell and the gripper, as the model holds them.
@@ -24,6 +24,7 @@ pub port Model {
     guarded claim if result is :ok(:valid(layout)) {
       layout.bounds.has_solid(layout.cell.part) and layout.bounds.has_solid(layout.cell.fixture)
     }
+    guarded claim if result is :ok(:valid(layout)) { layout.bounds.has(layout.target) }
     guarded claim if result is :ok(:valid(layout)) { first_voxel(layout.cell.part) is not none }
 
   // `bounds` and `voxel_mm` are the layout's, and are only passed for the claims.
@@ -75,6 +76,19 @@ pub fn has_every_step(sweep: Sweep, standoff: F64) -> Bool {
 // counted.
 pub fn has_countable_steps(grasp: Grasp, voxel_mm: VoxelLength) -> Bool {
   grasp.standoff / voxel_mm <= 1e6 + rounding
+}
+
+// A point on the grid's outer face is inside, even if dividing by the voxel's length rounds it out.
+pub fn has_grip_point_inside(grasp: Grasp, layout: Layout) -> Bool {
+  point = grasp.pose.grip_point
+  is_within(point.x / layout.voxel_mm, layout.target.x, layout.bounds.x)
+    and is_within(point.y / layout.voxel_mm, layout.target.y, layout.bounds.y)
+    and is_within(point.z / layout.voxel_mm, layout.target.z, layout.bounds.z)
+}
+
+// `offset` is in voxels from the center of `target`, in a line of `size` voxels.
+fn is_within(offset: F64, target: Int, size: Size) -> Bool {
+  -rounding <= F64(target) + 0.5 + offset <= F64(size) + rounding
 }
 
 fn Bounds.has(self, voxel: Voxel) -> Bool {

@@ -3,6 +3,7 @@ import sha256
 import sim
 import tasks
 import ./grid { Fingers }
+import ./pose { Pose, Vector }
 import ./samples { at, cell_of, sweep_of }
 
 const cell_file: [u8] = embed "../testdata/cell.txt"
@@ -18,7 +19,7 @@ fn from_above(standoff: F64 = 6.0) -> Grasp {
 
 test "the model loads the cell from its file" {
   :ok(:valid(layout)) = open_scene().layout() else panic("the sample is valid")
-  expect layout.voxel_mm == 2.0 and layout.bounds == bounds
+  expect layout.voxel_mm == 2.0 and layout.bounds == bounds and layout.target == at(40, 40, 20)
   expect layout.cell.part.has(at(45, 43, 24)) and not layout.cell.part.has(at(46, 43, 24))
   expect layout.cell.fixture.has(at(56, 38, 26)) and not layout.cell.fixture.has(at(38, 56, 26))
 }
@@ -125,6 +126,35 @@ test "a cell with a voxel outside the grid, or with no part, is stopped" {
     (cell_of([], [at(0)]), bounds),
   )
 
-  Model.layout.answer_next(:ok(:valid(Layout { voxel_mm: 1.0, bounds: given_bounds, cell })))
+  layout = Layout { voxel_mm: 1.0, bounds: given_bounds, target: at(0), cell }
+  Model.layout.answer_next(:ok(:valid(layout)))
   expect tasks.isolated(() => scene.layout()) fails tasks.StopReport { .. }
+}
+
+test "a target outside the grid is stopped" {
+  sim.allow_panics(1)
+  scene = open_scene()
+  target = each(at(-1), at(81), at(0, 81), at(0, 0, 60))
+  layout = Layout { voxel_mm: 1.0, bounds, target, cell: cell_of([at(0)], []) }
+  Model.layout.answer_next(:ok(:valid(layout)))
+  expect tasks.isolated(() => scene.layout()) fails tasks.StopReport { .. }
+}
+
+type Hundredths = Int where 1 <= it <= 1000
+
+// The lengths are whole thousandths of a millimeter, so each is the float that a file would give.
+test "a grip point on any face of the grid is inside, and one just past it isn't" (
+  voxel: Hundredths,
+) {
+  cell = cell_of([at(0)], [])
+  grid = Bounds { x: 81, y: 70, z: 60 }
+  layout = Layout { voxel_mm: F64(voxel) / 100.0, bounds: grid, target: at(30, 3, 59), cell }
+  for (axis, half_voxels) in [(0, -61), (0, 101), (1, -7), (1, 133), (2, -119), (2, 1)] {
+    for past in [0, 1] {
+      var mm = [0.0, 0.0, 0.0]
+      mm[axis] = F64(half_voxels * voxel * 5 + past * half_voxels.sign()) / 1000.0
+      pose = Pose { grip_point: Vector { x: mm[0], y: mm[1], z: mm[2] } }
+      expect has_grip_point_inside(Grasp { ..from_above(), pose }, layout) == (past == 0)
+    }
+  }
 }

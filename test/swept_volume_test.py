@@ -128,6 +128,15 @@ class ByHand(unittest.TestCase):
         ]:
             self.assertEqual(sweep(grid_with(finger="0 2 0"), direction, 0, 2).steps[0], expected)
 
+    def test_the_grip_point_takes_the_targets_place_and_is_not_rounded(self):
+        steps, _, _ = sweep(grid_with(part="0 0 0"), DOWN, 2, 6, grip_point_mm=(5, 0, -4))
+        self.assertEqual(steps[0], in_row(10, 11, 14, 15, z=9))
+        self.assertCountEqual(steps[-1], in_row(10, 11, 12, 13, 14, 15, z=8))
+
+    def test_neither_finger_closes_past_the_grip_point(self):
+        closings = sweep(grid_with(), DOWN, 0, 10, grip_point_mm=(1, 0, 0)).closings
+        self.assertEqual(closings, [set(in_row(11, 12, 13, 14)), set(in_row(7, 8, 9, 10))])
+
 
 class AgainstSamples(unittest.TestCase):
     """Moves points of the fingers along slanted paths, and looks at the voxels they fall in."""

@@ -1,0 +1,74 @@
+// Reads the optional columns of the grasps file, which say where and how a grasp holds the part.
+import csv
+
+pub type Component = F64 where it.is_finite(), "must be a finite number"
+
+// This is along the grid's axes.
+pub data Vector { x: Component, y: Component, z: Component }
+
+// The defaults are the pose of a row that gives none.
+pub data Pose {
+  // In mm from the center of the target voxel.
+  grip_point: Vector = Vector { x: 0.0, y: 0.0, z: 0.0 },
+}
+
+// The columns of a Vector, which are given together or not at all.
+data Group { x: Text, y: Text, z: Text }
+
+const grip_point_columns = Group { x: "x", y: "y", z: "z" }
+
+fn Group.columns(self) -> List<Text> { [@x, @y, @z] }
+
+pub fn columns() -> List<Text> { grip_point_columns.columns() }
+
+pub type Invalid =
+  | missing_column(column: Text, group: Text)
+  | blank_cell(column: Text, group: Text, line: Size)
+  | not_a_number(column: Text, line: Size)
+
+pub Invalid is Shown {
+  fn text(self) -> Text {
+    match self {
+      :missing_column(column, group) =>
+        "{column}: there's no column with this name, and {group} go together"
+      :blank_cell(column, group, line) =>
+        "{column}: can't be blank unless {group} all are, on line {line}"
+      :not_a_number(column, line) => "{column}: must be a finite number, on line {line}"
+    }
+  }
+}
+
+fn Group.in_words(self) -> Text { "{@x}, {@y} and {@z}" }
+
+pub fn check_header(names: [Text]) {
+  group = grip_point_columns
+  wanted = group.columns()
+  if wanted.any(column => names.has(column))
+      and wanted.first_where(column => not names.has(column)) is some(column) {
+    fail Invalid.missing_column(column, group.in_words())
+  }
+}
+
+// Returns none if the cell is blank, or there's no such column.
+fn read_number(row: csv.Reader, column: Str) -> Component? {
+  cell = (try row.get(column)).trim()
+  if cell.is_empty() { return none }
+  cell.to_float() else fail Invalid.not_a_number(column, row.line)
+}
+
+fn read_vector(row: csv.Reader, group: Group) -> Vector? {
+  match (read_number(row, group.x), read_number(row, group.y), read_number(row, group.z)) {
+    (none, none, none) => none
+    (some(x), some(y), some(z)) => Vector { x, y, z }
+    (none, _, _) => fail Invalid.blank_cell(group.x, group.in_words(), row.line)
+    (_, none, _) => fail Invalid.blank_cell(group.y, group.in_words(), row.line)
+    (_, _, none) => fail Invalid.blank_cell(group.z, group.in_words(), row.line)
+  }
+}
+
+// Returns the pose in the reader's current row.
+pub fn read_pose(row: csv.Reader) -> Pose {
+  var pose = Pose {}
+  if read_vector(row, grip_point_columns) is some(point) { pose.grip_point = point }
+  pose
+}
