@@ -25,10 +25,11 @@ GRID_AXES = ((1, 0, 0), (0, 1, 0), (0, 0, 1))
 Sweep = namedtuple("Sweep", "steps closings leaves_grid")
 
 
-def sweep(grid, direction, standoff_mm, opening_mm, grip_point_mm=(0, 0, 0)):
+def sweep(grid, direction, standoff_mm, opening_mm, grip_point_mm=(0, 0, 0), jaw=None):
     """Returns the fingers at the standoff, each voxel's length of the approach, and the closing.
 
-    The grip point is measured from the center of the target voxel, and has to be in the grid.
+    The grip point is measured from the center of the target voxel, and has to be in the grid. A jaw
+    direction mustn't lie along the approach.
     """
     # Beyond this, no part of a finger is in the grid, so there's nothing to sweep.
     reach = 2 * grid.diagonal + 1
@@ -36,7 +37,7 @@ def sweep(grid, direction, standoff_mm, opening_mm, grip_point_mm=(0, 0, 0)):
     half_opening = min(opening_mm / grid.voxel_mm / 2, reach)
     grip_point = [center + mm / grid.voxel_mm for center, mm in zip(grid.target, grip_point_mm)]
 
-    outward, across, back = _gripper_axes(direction)
+    outward, across, back = _gripper_axes(direction, jaw)
     sides = outward, _scaled(outward, -1)
     fingers = [_Finger(grid, grip_point, (side, across, back)) for side in sides]
 
@@ -76,10 +77,12 @@ def _moves_to_zero(start):
     return [(max(start - n - 1, 0), start - n) for n in range(math.ceil(start - TOLERANCE))]
 
 
-def _gripper_axes(direction):
+def _gripper_axes(direction, jaw):
     """Returns the axes along the jaws, across a finger, and from the tip back to the wrist."""
     back = _scaled(_unit(direction), -1)
-    if math.hypot(back[0], back[1]) <= NEARLY_VERTICAL:
+    if jaw is not None:
+        outward = _unit(_cross(_cross(back, _unit(jaw)), back))  # Its part that's square to `back`.
+    elif math.hypot(back[0], back[1]) <= NEARLY_VERTICAL:
         outward = _unit((1, 0, -back[0] / back[2]))  # Along x, but square to the approach.
     else:
         outward = _unit((-back[1], back[0], 0))

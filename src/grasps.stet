@@ -1,6 +1,6 @@
 // Reads the candidate grasps, which are the rows of a CSV file.
 import csv
-import ./pose { Component, Pose }
+import ./pose { Component, Pose, Vector }
 
 type Name = Text where is_printable(it), "can't be blank or have control characters"
 type Millimeters = F64 where it.is_finite() and it >= 0.0, "must be a length of 0 or more"
@@ -23,13 +23,18 @@ pub data Grasp {
 
 Grasp is csv.Csv { skip pose }
 
-pub type Invalid = no_grasps | no_direction(line: Size) | repeated_name(line: Size)
+pub type Invalid =
+  | no_grasps
+  | no_direction(line: Size)
+  | no_jaw_direction(line: Size)
+  | repeated_name(line: Size)
 
 pub Invalid is Shown {
   fn text(self) -> LogLine {
     match self {
       :no_grasps => "there are no grasps"
       :no_direction(line) => "dx, dy and dz can't all be 0, on line {line}"
+      :no_jaw_direction(line) => "jx, jy and jz can't all be 0, or be less than 1 degree from the line of the approach, on line {line}"
       :repeated_name(line) => "name: an earlier grasp has it too, on line {line}"
     }
   }
@@ -62,6 +67,11 @@ pub fn parse(text: Str) -> List<Grasp> {
     }
 
     grasp.pose = pose.read_pose(reader)
+    approach = Vector { x: grasp.dx, y: grasp.dy, z: grasp.dz }
+    if grasp.pose.jaw is some(jaw) and not pose.is_across(jaw, approach) {
+      fail Invalid.no_jaw_direction(reader.line)
+    }
+
     if names.has(grasp.name) { fail Invalid.repeated_name(reader.line) }
     names.add(grasp.name)
     grasps.push(grasp)

@@ -1,5 +1,3 @@
-import ./pose { Vector }
-
 const header = "name,dx,dy,dz,standoff,opening\n"
 
 fn refusal(text: Str) -> Text {
@@ -57,7 +55,21 @@ test "each row has its own grip point, and a blank one is the target" {
   ]
 }
 
-test "a pose's columns aren't ignored" { expect ignored_columns(file_with("x,y,z,X", [])) == ["X"] }
+test "each row has its own jaw direction, with or without a grip point" {
+  some_way = Vector { x: 1.0, y: -2.0, z: 0.5 }
+  expect poses("jz,jy,jx", ["0.5,-2,1", ",,"]) == [Pose { jaw: some_way }, Pose { jaw: none }]
+  expect poses("x,y,z,jx,jy,jz", ["1,-2,0.5,,,", ",,,1,-2,0.5"])
+    == [Pose { grip_point: some_way }, Pose { jaw: some_way }]
+}
+
+test "a jaw direction is refused if it's all 0, or nearly along the approach" {
+  expect pose_refusal("jx,jy,jz", ["0,0.018,1", "0,1,0", each("0,0.017,1", "0,0,-2", "0,-0,0")])
+    == "jx, jy and jz can't all be 0, or be less than 1 degree from the line of the approach, on line 4"
+}
+
+test "a pose's columns aren't ignored" {
+  expect ignored_columns(file_with("x,y,z,jx,jy,jz,X", [])) == ["X"]
+}
 
 test pose_refusal {
   "x,y", []                  => "z: there's no column with this name, and x, y and z go together"
@@ -69,4 +81,7 @@ test pose_refusal {
   "x,y,z", ["1,-inf,3"]      => "y: must be a finite number, on line 2"
   "x,y,z", ["1,2,1e999"]     => "z: must be a finite number, on line 2"
   "x,y,z", [",,3 mm"]        => "z: must be a finite number, on line 2"
+  "x,y,z,jx,jz", []          => "jy: there's no column with this name, and jx, jy and jz go together"
+  "jx,jy,jz", ["1,0,"]       => "jz: can't be blank unless jx, jy and jz all are, on line 2"
+  "jx,jy,jz", ["inf,0,0"]    => "jx: must be a finite number, on line 2"
 }

@@ -51,6 +51,7 @@ class Scene:
             grasp.standoff,
             grasp.opening,
             grip_point_mm=_triple(grasp.pose.grip_point),
+            jaw=None if grasp.pose.jaw is None else _triple(grasp.pose.jaw),
         )
         return Sweep(
             steps=[[Voxel(*voxel) for voxel in step] for step in swept.steps],

@@ -10,16 +10,42 @@ pub data Vector { x: Component, y: Component, z: Component }
 pub data Pose {
   // In mm from the center of the target voxel.
   grip_point: Vector = Vector { x: 0.0, y: 0.0, z: 0.0 },
+  // Only its part that's square to the approach counts. If it's none, the approach decides.
+  jaw: Vector? = none,
+}
+
+const min_jaw_degrees = 1.0
+
+// A jaw direction that's worked out to be at just that angle mustn't be refused for its rounding.
+const rounding_degrees = 1e-12
+
+// Says whether the jaw direction has enough that's square to the approach to give it a way to
+// close.
+pub fn is_across(jaw: Vector, approach: Vector) -> Bool {
+  a = jaw.scaled_to_one() else return false
+  b = approach.scaled_to_one() else return false
+  across = (a.y * b.z - a.z * b.y).hypot(a.z * b.x - a.x * b.z).hypot(a.x * b.y - a.y * b.x)
+  along = (a.x * b.x + a.y * b.y + a.z * b.z).abs()
+  across.atan2(along).to_degrees() >= min_jaw_degrees - rounding_degrees
+}
+
+// Makes the largest part 1 or -1, so that a huge or tiny vector can be multiplied. Returns none if
+// it's all 0.
+fn Vector.scaled_to_one(self) -> Vector? {
+  largest = max(@x.abs(), max(@y.abs(), @z.abs()))
+  if largest == 0.0 { return none }
+  Vector { x: @x / largest, y: @y / largest, z: @z / largest }
 }
 
 // The columns of a Vector, which are given together or not at all.
 data Group { x: Text, y: Text, z: Text }
 
 const grip_point_columns = Group { x: "x", y: "y", z: "z" }
+const jaw_columns = Group { x: "jx", y: "jy", z: "jz" }
 
 fn Group.columns(self) -> List<Text> { [@x, @y, @z] }
 
-pub fn columns() -> List<Text> { grip_point_columns.columns() }
+pub fn columns() -> List<Text> { grip_point_columns.columns() + jaw_columns.columns() }
 
 pub type Invalid =
   | missing_column(column: Text, group: Text)
@@ -41,11 +67,12 @@ pub Invalid is Shown {
 fn Group.in_words(self) -> Text { "{@x}, {@y} and {@z}" }
 
 pub fn check_header(names: [Text]) {
-  group = grip_point_columns
-  wanted = group.columns()
-  if wanted.any(column => names.has(column))
-      and wanted.first_where(column => not names.has(column)) is some(column) {
-    fail Invalid.missing_column(column, group.in_words())
+  for group in [grip_point_columns, jaw_columns] {
+    wanted = group.columns()
+    missing = wanted.first_where(column => not names.has(column)) else continue
+    if wanted.any(column => names.has(column)) {
+      fail Invalid.missing_column(missing, group.in_words())
+    }
   }
 }
 
@@ -70,5 +97,6 @@ fn read_vector(row: csv.Reader, group: Group) -> Vector? {
 pub fn read_pose(row: csv.Reader) -> Pose {
   var pose = Pose {}
   if read_vector(row, grip_point_columns) is some(point) { pose.grip_point = point }
+  pose.jaw = read_vector(row, jaw_columns)
   pose
 }

@@ -38,3 +38,57 @@ END
 
 echo too-far,1,0,0,0,30,61.5,0,0 >> grasps.csv
 expect_mistake 'too-far: the grip point is outside the grid'
+
+# The bar can be gripped across its width, at any point along it.
+cat > grasps.csv <<'END'
+name,dx,dy,dz,standoff,opening,x,y,z,jx,jy,jz
+as-today,0,0,-1,20,30,,,,,,
+middle,0,0,-1,20,30,,,,0,1,0
+beside-clamp,0,0,-1,20,30,16,0,0,0,1,0
+left,0,0,-1,20,30,-24,0,0,0,1,0
+left-deep,0,0,-1,20,30,-24,0,-10,0,1,0
+past-the-end,0,0,-1,20,30,48,0,0,0,1,0
+at-the-edge,0,0,-1,20,30,61,0,0,0,1,0
+END
+expect_report <<'END'
+Usable, by clearance:
+  1. left: 8.00 mm
+  2. beside-clamp: 4.00 mm
+Rejected:
+  as-today: meets the part at step 7, voxel (21, 28, 9)
+  middle: meets the fixture at step 4, voxel (28, 38, 12)
+  left-deep: meets the fixture at step 10, voxel (16, 21, 1)
+No grip:
+  past-the-end: neither finger meets the part
+Not checked:
+  at-the-edge: the fingers leave the grid
+END
+
+# A tenth of a millimeter can decide, and the fingers close on the grip point.
+cat > grasps.csv <<'END'
+name,dx,dy,dz,standoff,opening,x,y,z,jx,jy,jz
+whole,0,0,-1,20,26,-24,0,0,0,1,0
+half-mm,0,0,-1,20,26,-24,0.5,0,0,1,0
+touching,0,0,-1,20,26,-24,6,0,0,1,0
+just-over,0,0,-1,20,26,-24,6.1,0,0,1,0
+middle-past-the-side,0,0,-1,20,40,-24,-8,0,0,1,0
+END
+expect_report <<'END'
+Usable, by clearance:
+  1. whole: 6.00 mm
+  2. half-mm: 4.00 mm
+  3. touching: 0.00 mm
+Rejected:
+  just-over: meets the part at step 7, voxel (16, 27, 9)
+No grip:
+  middle-past-the-side: only one finger meets the part
+END
+
+# A jaw direction has to be 1 degree from the line of the approach.
+cat > grasps.csv <<'END'
+name,dx,dy,dz,standoff,opening,jx,jy,jz
+a,0,0,-1,20,30,0,0.018,1
+b,0,0,-1,20,30,0,1,0
+c,0,0,-1,20,30,0,0.017,1
+END
+expect_mistake "jx, jy and jz can't all be 0, or be less than 1 degree from the line of the approach, on line 4"

@@ -137,6 +137,19 @@ class ByHand(unittest.TestCase):
         closings = sweep(grid_with(), DOWN, 0, 10, grip_point_mm=(1, 0, 0)).closings
         self.assertEqual(closings, [set(in_row(11, 12, 13, 14)), set(in_row(7, 8, 9, 10))])
 
+    def test_a_fingers_y_is_the_jaw_direction_crossed_with_the_approach(self):
+        for direction, jaw, expected in [
+            (DOWN, (1, 0, 0), [(9, 12, 10), (11, 12, 10)]), (DOWN, (-1, 0, 0), [(9, 8, 10), (11, 8, 10)]),
+            (DOWN, (0, 1, 0), [(8, 9, 10), (8, 11, 10)]), ((1, 0, 0), (0, 0, 1), [(10, 12, 9), (10, 12, 11)]),
+        ]:
+            self.assertEqual(sweep(grid_with(finger="0 2 0"), direction, 0, 2, jaw=jaw).steps[0], expected)
+
+    def test_only_the_jaw_directions_part_square_to_the_approach_matters(self):
+        grid = grid_with(finger="0 0 0  0 1 2")
+        expected = sweep(grid, (1, 0, -1), 7, 5, jaw=(1, 0, 1))
+        for jaw in [(1, 0, 0), (0, 0, 1), (21, 0, -19), (5e-324, 0, 0), (1.7e308, 0, 1.7e308)]:
+            self.assertEqual(sweep(grid, (1, 0, -1), 7, 5, jaw=jaw), expected)
+
 
 class AgainstSamples(unittest.TestCase):
     """Moves points of the fingers along slanted paths, and looks at the voxels they fall in."""
