@@ -25,7 +25,7 @@ GRID_AXES = ((1, 0, 0), (0, 1, 0), (0, 0, 1))
 Sweep = namedtuple("Sweep", "steps closings leaves_grid")
 
 
-def sweep(grid, direction, standoff_mm, opening_mm, grip_point_mm=(0, 0, 0), jaw=None):
+def sweep(grid, direction, standoff_mm, opening_mm, grip_point_mm=(0, 0, 0), jaw=None, roll_degrees=0):
     """Returns the fingers at the standoff, each voxel's length of the approach, and the closing.
 
     The grip point is measured from the center of the target voxel, and has to be in the grid. A jaw
@@ -37,7 +37,7 @@ def sweep(grid, direction, standoff_mm, opening_mm, grip_point_mm=(0, 0, 0), jaw
     half_opening = min(opening_mm / grid.voxel_mm / 2, reach)
     grip_point = [center + mm / grid.voxel_mm for center, mm in zip(grid.target, grip_point_mm)]
 
-    outward, across, back = _gripper_axes(direction, jaw)
+    outward, across, back = _rolled(*_gripper_axes(direction, jaw), roll_degrees)
     sides = outward, _scaled(outward, -1)
     fingers = [_Finger(grid, grip_point, (side, across, back)) for side in sides]
 
@@ -87,6 +87,21 @@ def _gripper_axes(direction, jaw):
     else:
         outward = _unit((-back[1], back[0], 0))
     return outward, _cross(back, outward), back
+
+
+def _rolled(outward, across, back, degrees):
+    """Turns the gripper's axes about its approach, clockwise as seen from the wrist."""
+    # Quarter turns only swap the axes, so they have no rounding to tilt the fingers by.
+    rest = math.remainder(degrees, 90)
+    for _ in range(round((math.remainder(degrees, 360) - rest) / 90) % 4):
+        outward, across = _scaled(across, -1), outward
+
+    cos, sin = math.cos(math.radians(rest)), math.sin(math.radians(rest))
+    return (
+        tuple(cos * x - sin * y for x, y in zip(outward, across)),
+        tuple(sin * x + cos * y for x, y in zip(outward, across)),
+        back,
+    )
 
 
 class _Finger:

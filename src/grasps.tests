@@ -67,8 +67,34 @@ test "a jaw direction is refused if it's all 0, or nearly along the approach" {
     == "jx, jy and jz can't all be 0, or be less than 1 degree from the line of the approach, on line 4"
 }
 
+fn roll_of(cell: Str) -> F64 { poses("roll", [cell])[0].roll }
+
+test "a roll is read in any notation, and loses just its whole turns" {
+  expect roll_of(" ") == 0.0
+  expect roll_of("-45.5") == -45.5
+  expect roll_of("1e-99999999999999999999") == 0.0
+  expect roll_of("360") == 0.0
+  expect roll_of("359.99999999999999999999") == 360.0
+  expect roll_of("-675") == -315.0
+  expect roll_of("+.45E+3") == 90.0
+  expect roll_of("0045000.e-2") == 90.0
+  expect roll_of("4.5e0000000000000000000002") == 90.0
+  expect roll_of("36000000000.1") == 0.1
+  expect roll_of("360000000000000000000090") == 90.0
+  expect roll_of("3.6e300") == 0.0
+  expect roll_of("1e308") == 280.0
+}
+
+type Thousandths = Int where 0 <= it < 360_000
+
+test "whole turns change nothing in a roll" (turns: u32, rest: Thousandths) {
+  written = Int(turns) * 360_000 + rest
+  expect roll_of("{written}e-3") == F64(rest) / 1000.0
+  expect roll_of("-{written / 1000}.{(written % 1000).zero_pad(3)}") == F64(-rest) / 1000.0
+}
+
 test "a pose's columns aren't ignored" {
-  expect ignored_columns(file_with("x,y,z,jx,jy,jz,X", [])) == ["X"]
+  expect ignored_columns(file_with("x,y,z,jx,jy,jz,roll,Roll", [])) == ["Roll"]
 }
 
 test pose_refusal {
@@ -84,4 +110,6 @@ test pose_refusal {
   "x,y,z,jx,jz", []          => "jy: there's no column with this name, and jx, jy and jz go together"
   "jx,jy,jz", ["1,0,"]       => "jz: can't be blank unless jx, jy and jz all are, on line 2"
   "jx,jy,jz", ["inf,0,0"]    => "jx: must be a finite number, on line 2"
+  "roll", ["90", "90°"]      => "roll: must be a finite number, on line 3"
+  "roll", ["infinity"]       => "roll: must be a finite number, on line 2"
 }

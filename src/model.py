@@ -52,6 +52,7 @@ class Scene:
             grasp.opening,
             grip_point_mm=_triple(grasp.pose.grip_point),
             jaw=None if grasp.pose.jaw is None else _triple(grasp.pose.jaw),
+            roll_degrees=grasp.pose.roll,
         )
         return Sweep(
             steps=[[Voxel(*voxel) for voxel in step] for step in swept.steps],

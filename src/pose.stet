@@ -12,6 +12,8 @@ pub data Pose {
   grip_point: Vector = Vector { x: 0.0, y: 0.0, z: 0.0 },
   // Only its part that's square to the approach counts. If it's none, the approach decides.
   jaw: Vector? = none,
+  // In degrees about the approach, clockwise as seen from the wrist.
+  roll: Component = 0.0,
 }
 
 const min_jaw_degrees = 1.0
@@ -42,10 +44,13 @@ data Group { x: Text, y: Text, z: Text }
 
 const grip_point_columns = Group { x: "x", y: "y", z: "z" }
 const jaw_columns = Group { x: "jx", y: "jy", z: "jz" }
+const roll_column = "roll"
 
 fn Group.columns(self) -> List<Text> { [@x, @y, @z] }
 
-pub fn columns() -> List<Text> { grip_point_columns.columns() + jaw_columns.columns() }
+pub fn columns() -> List<Text> {
+  grip_point_columns.columns() + jaw_columns.columns() + [roll_column]
+}
 
 pub type Invalid =
   | missing_column(column: Text, group: Text)
@@ -76,9 +81,11 @@ pub fn check_header(names: [Text]) {
   }
 }
 
-// Returns none if the cell is blank, or there's no such column.
+// A column that's missing is like a blank cell.
+fn cell_in(row: csv.Reader, column: Str) -> Str { (row.get(column) else "").trim() }
+
 fn read_number(row: csv.Reader, column: Str) -> Component? {
-  cell = (try row.get(column)).trim()
+  cell = cell_in(row, column)
   if cell.is_empty() { return none }
   cell.to_float() else fail Invalid.not_a_number(column, row.line)
 }
@@ -93,10 +100,32 @@ fn read_vector(row: csv.Reader, group: Group) -> Vector? {
   }
 }
 
+// Returns what's left of a number of degrees after its whole turns, without its sign. This works on
+// the digits, since a float can't hold every whole turn of a large number, such as 3.6e300. The
+// number has to be 360 or more in size, and to fit in a float.
+fn without_whole_turns(number: Str) -> Component {
+  lower = number.trim_chars(ascii_set("+-")).lower_ascii()
+  (mantissa, exponent) = lower.cut('e')
+  (whole, fraction) = mantissa.cut('.')
+  point = whole.size + ((exponent else "0").to_int() else panic("the number fits in a float"))
+  digits = (whole + (fraction else "")).pad_end(point, '0')
+
+  var degrees = 0
+  for digit in digits.bytes[..point] { degrees = (degrees * 10 + Int(digit - '0')) % 360 }
+  "{degrees}.{digits[point..]}".to_float() else panic("those are digits")
+}
+
+fn read_roll(row: csv.Reader) -> Component? {
+  degrees = try read_number(row, roll_column)
+  if degrees.abs() < 360.0 { return degrees }
+  without_whole_turns(cell_in(row, roll_column)).copysign(degrees)
+}
+
 // Returns the pose in the reader's current row.
 pub fn read_pose(row: csv.Reader) -> Pose {
   var pose = Pose {}
   if read_vector(row, grip_point_columns) is some(point) { pose.grip_point = point }
   pose.jaw = read_vector(row, jaw_columns)
+  if read_roll(row) is some(degrees) { pose.roll = degrees }
   pose
 }

@@ -150,6 +150,18 @@ class ByHand(unittest.TestCase):
         for jaw in [(1, 0, 0), (0, 0, 1), (21, 0, -19), (5e-324, 0, 0), (1.7e308, 0, 1.7e308)]:
             self.assertEqual(sweep(grid, (1, 0, -1), 7, 5, jaw=jaw), expected)
 
+    def test_a_roll_is_clockwise_from_the_wrist_and_starts_from_the_jaw_direction(self):
+        grid = grid_with(finger="0 0 0  0 1 2")
+        for direction, start, roll, jaw in [
+            (DOWN, None, 90, (0, -1, 0)), (DOWN, None, 180, (-1, 0, 0)), (DOWN, None, -90, (0, 1, 0)),
+            (DOWN, None, 135, (-1, -1, 0)), (DOWN, None, 315, (1, 1, 0)), (DOWN, (0, 1, 0), 45, (1, 1, 0)),
+            (DOWN, None, 30, (math.sqrt(3), -1, 0)), (DOWN, None, 360 * 2.0**900, (1, 0, 0)),
+            ((0, 0, 1), None, 90, (0, 1, 0)), ((1, 0, 0), None, 90, (0, 0, -1)),
+        ]:
+            with self.subTest(direction=direction, start=start, roll=roll):
+                rolled = sweep(grid, direction, 7, 5, jaw=start, roll_degrees=roll)
+                self.assertEqual(rolled, sweep(grid, direction, 7, 5, jaw=jaw))
+
 
 class AgainstSamples(unittest.TestCase):
     """Moves points of the fingers along slanted paths, and looks at the voxels they fall in."""
