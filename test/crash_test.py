@@ -75,6 +75,21 @@ class Crashes(unittest.TestCase):
         self.assertEqual(errors.count("killed by signal"), 1)
         self.assertEqual((program.returncode, report), (0, expected))
 
+    def test_a_crash_leaves_each_grasp_at_its_own_pose(self):
+        bar = (TESTDATA / "bar.txt").read_text()
+        poses = ["-24,0,0,0,1,0,", ",,,,,,", "16,0.5,0,,,,80", ",,,0,1,0,", "48,0,0,1,1,0,-45"]
+        grasps = "name,dx,dy,dz,standoff,opening,x,y,z,jx,jy,jz,roll\n" + "".join(
+            f"g{n},0,0,-1,20,30,{poses[n % 5]}\n" for n in range(150)
+        )
+        expected, _ = start(grasps, bar).communicate()
+        self.assertEqual(len({line.partition(": ")[2] for line in expected.splitlines()} - {""}), 5)
+
+        program = start(grasps, bar)
+        os.kill(next(busy_models(program)), signal.SIGKILL)
+        report, errors = program.communicate()
+        self.assertEqual(errors.count("killed by signal"), 1)
+        self.assertEqual((program.returncode, report), (0, expected))
+
     def test_a_crash_as_the_model_restarts_is_tried_again(self):
         grasps = "".join(GRASPS.splitlines(keepends=True)[:61])
         expected, _ = start(grasps).communicate()

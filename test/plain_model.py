@@ -11,9 +11,10 @@ from fractions import Fraction
 
 HALF = Fraction(1, 2)
 
-# A block is a (low, high) pair for each axis. A grasp's lengths are in voxels.
+# A block is a (low, high) pair for each axis. A grasp's lengths are in voxels, and its roll is a
+# (cosine, sine) pair. What its row leaves blank is None.
 Cell = namedtuple("Cell", "voxel_mm size target part fixture finger")
-Grasp = namedtuple("Grasp", "direction standoff opening")
+Grasp = namedtuple("Grasp", "direction standoff opening grip_point jaw roll", defaults=[None] * 3)
 
 
 def voxels_of(blocks):
@@ -68,11 +69,12 @@ def report(cell, grasps):
 def sweep(cell, grasp):
     """Returns each step's voxels in order, each finger's in the closing, and if any left the grid."""
     half = grasp.opening / 2
+    origin = [center + offset for center, offset in zip(cell.target, grasp.grip_point or (0, 0, 0))]
 
     def swept(side, last_pad, to_go):
         """Yields each voxel that a block sweeps, with the block's inner x and their overlap."""
         for x, y, z in cell.finger:
-            overlaps = _voxels_in_box(cell.target, _axes(grasp.direction, side), [
+            overlaps = _voxels_in_box(origin, axes_of(grasp, side), [
                 (x[0] + last_pad, x[1] + 1 + half),
                 (y[0] - HALF, y[1] + HALF),
                 (z[0] - HALF + min(to_go), z[1] + HALF + max(to_go)),
@@ -87,7 +89,7 @@ def sweep(cell, grasp):
     # A finger reaches each voxel after some travel, and goes no further than the part's first.
     part, first_move, closings = voxels_of(cell.part), {}, []
     for side in (1, -1):
-        outward = _axes(grasp.direction, side)[0]
+        outward = axes_of(grasp, side)[0]
         travels = [
             (max(inner_x + half - _highest(outward, overlap), 0), voxel)
             for voxel, inner_x, overlap in swept(side, 0, [0])
@@ -108,15 +110,34 @@ def _moves(distance):
     return [[distance, max(distance - 1, 0)], *_moves(distance - 1)] if distance > 0 else []
 
 
-def _axes(direction, side):
+def axes_of(grasp, side=1):
     """Returns a finger's x, y and z, as directions in the grid."""
+    x, y, back = _default_axes(grasp.direction)
+    approach = [-part for part in back]
+    if grasp.jaw:
+        along = sum(a * b for a, b in zip(grasp.jaw, approach))
+        square = _whole([a - along * b for a, b in zip(grasp.jaw, approach)])
+        x = [Fraction(part, _length(square)) for part in square]
+        y = _cross(x, approach)
+    if grasp.roll:
+        # To someone looking along an axis, a right-handed turn about it is clockwise.
+        cos, sin = grasp.roll
+        x, y = ([cos * a + sin * b for a, b in zip(axis, _cross(approach, axis))] for axis in (x, y))
+    return [side * part for part in x], y, back
+
+
+def _cross(a, b):
+    return [a[i - 2] * b[i - 1] - a[i - 1] * b[i - 2] for i in range(3)]
+
+
+def _default_axes(direction):
     dx, dy, dz = map(Fraction, direction)
     level, length = _length(direction[:2]), _length(direction)
     back = (-dx / length, -dy / length, -dz / length)
     if level == 0:
-        return (side, 0, 0), (0, back[2], 0), back
+        return (1, 0, 0), (0, back[2], 0), back
     upward = (back[2] * dx / level, back[2] * dy / level, level / Fraction(length))
-    return (side * dy / level, -side * dx / level, 0), upward, back
+    return (dy / level, -dx / level, 0), upward, back
 
 
 def _length(vector):
@@ -135,22 +156,27 @@ def _voxels_in_box(origin, axes, extents):
     for axis, (low, high) in zip(axes, extents):
         faces += [_whole([*axis, high]), _whole([-part for part in (*axis, low)])]
 
+    # For each of the grid's axes, this has the nearby indexes, and the two faces of each one's slab.
     nearby = []
     for i in range(3):
         corners = [
-            sum(axis[i] * length for axis, length in zip(axes, corner))
+            origin[i] + sum(axis[i] * length for axis, length in zip(axes, corner))
             for corner in itertools.product(*extents)
         ]
-        nearby.append(range(math.floor(min(corners)), math.ceil(max(corners)) + 1))
+        up = [int(i == j) for j in range(3)]
+        nearby.append({
+            index: [
+                _whole([*up, index + HALF - origin[i]]),
+                _whole([-part for part in (*up, index - HALF - origin[i])]),
+            ]
+            for index in range(math.floor(min(corners)), math.ceil(max(corners)) + 1)
+        })
 
     voxels = {}
     for x, y, z in itertools.product(*nearby):
-        rows = faces + [
-            (2, 0, 0, 1 + 2 * x), (0, 2, 0, 1 + 2 * y), (0, 0, 2, 1 + 2 * z),
-            (-2, 0, 0, 1 - 2 * x), (0, -2, 0, 1 - 2 * y), (0, 0, -2, 1 - 2 * z),
-        ]
+        rows = faces + nearby[0][x] + nearby[1][y] + nearby[2][z]
         if _has_solution(rows):
-            voxels[origin[0] + x, origin[1] + y, origin[2] + z] = rows
+            voxels[x, y, z] = rows
     return voxels
 
 
@@ -195,6 +221,25 @@ def random_grasp(rng):
     return Grasp(direction, Fraction(rng.randint(0, 12), 4), Fraction(rng.randint(0, 16), 2))
 
 
+def random_posed_grasp(rng):
+    """Returns a grasp that has each group of the pose's columns two times in three."""
+    grasp = random_grasp(rng)
+    if rng.randrange(3):
+        grasp = grasp._replace(grip_point=[Fraction(rng.randint(-4, 4), 4) for _ in range(3)])
+    if rng.randrange(3):
+        square, _, back = axes_of(grasp._replace(roll=_random_turn(rng)))
+        lean = rng.choice([0, 1, -2, 50])
+        grasp = grasp._replace(jaw=_whole([a + lean * b for a, b in zip(square, back)]))
+    if rng.randrange(3):
+        grasp = grasp._replace(roll=_random_turn(rng))
+    return grasp
+
+
+def _random_turn(rng):
+    sides = rng.choice([(1, 0), (1, 0), (3, 4), (5, 12), (40, 399)])
+    return [Fraction(side * rng.choice((1, -1)), _length(sides)) for side in rng.sample(sides, 2)]
+
+
 def random_cell(rng):
     size = [rng.randint(11, 17) for _ in range(3)]
     target = [side // 2 + rng.randint(-2, 2) for side in size]
@@ -231,3 +276,12 @@ def cell_text(cell):
 def millimeters(cell, grasp):
     """Returns the standoff and the opening, rounded as they would be in a file."""
     return float(grasp.standoff * cell.voxel_mm), float(grasp.opening * cell.voxel_mm)
+
+
+def pose_numbers(cell, grasp):
+    """Returns the grip point in mm, the jaw direction and the roll in degrees, or None for each."""
+    return (
+        grasp.grip_point and [float(part * cell.voxel_mm) for part in grasp.grip_point],
+        grasp.jaw,
+        grasp.roll and math.degrees(math.atan2(grasp.roll[1], grasp.roll[0])),
+    )
