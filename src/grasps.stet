@@ -40,6 +40,21 @@ pub Invalid is Shown {
   }
 }
 
+spec fn after_rows(text: Str, count: Int) -> List<u8> {
+  csv.after_records(csv.without_bom(text, true), ',', false, count)
+}
+
+spec fn has_names_of(reader: csv.Reader, text: Str) -> Bool {
+  csv.named_reader(text, ',') returns header
+    and reader.names.size == header.names.size
+    and every position, name in header.names { reader.names[position] == name.trim() }
+}
+
+// Says that the reader is at this row of the text, where the header is row 0.
+spec fn is_row(row: csv.Reader, text: Str, number: Int) -> Bool {
+  csv.is_next_row(row.row, after_rows(text, number), ',', false) and has_names_of(row, text)
+}
+
 fn reader_of(text: Str) -> csv.Reader {
   var reader = csv.named_reader(text, ',')
   reader.rename_columns(name => name.trim())
@@ -53,10 +68,34 @@ pub fn ignored_columns(text: Str) -> List<Text> {
 }
 
 pub fn parse(text: Str) -> List<Grasp> {
+  // Each grasp has the pose in its own row, which is counted from the header.
+  claim if succeeds {
+    every position, grasp in result {
+      any pose.read_pose(row) returned _ {
+        is_row(row, text, position + 1) and pose.gives(row, grasp.pose)
+      }
+    }
+  }
+
+  // No row is left out.
+  claim if succeeds {
+    csv.skip_to_record(after_rows(text, result.size + 1), false) == ""
+  }
+
   var grasps = List<Grasp>(), names = Set<Text>()
   var reader = reader_of(text)
   pose.check_header(reader.names)
   while reader.next() {
+    invariant reader.separator_byte() == ','
+      and not reader.is_exact()
+      and has_names_of(reader, text)
+    invariant reader.remaining() == after_rows(text, grasps.size + 1)
+    invariant every position, grasp in grasps {
+      any pose.read_pose(row) returned _ {
+        is_row(row, text, position + 1) and pose.gives(row, grasp.pose)
+      }
+    }
+
     var grasp = reader.decode<Grasp>(csv.RecordOptions { trim_cells: true }) catch e {
       // The hint would name the ignored columns a second time.
       fail csv.RecordError { ..e, hint: "" }

@@ -36,6 +36,11 @@ fn bad_input(take message: Text) -> Failure { Failure { problem: :bad_input, mes
 fn say(message: Str) { Log.line("sweepcheck: {system.unquoted_line(message)}") }
 
 fn read_grasps(file: cli.File) -> List<Grasp> {
+  claim if succeeds {
+    last io.read_text returned contents
+      and any grasps.parse(text) returned parsed { text == contents and identical(parsed, result) }
+  }
+
   text = io.read_text(file.path()) catch e { fail bad_input("{e.unquoted()}") }
   {
     // These come first, since a misspelled column may be the cause of a mistake.
@@ -73,6 +78,11 @@ fn run(options: Options) {
         and verdicts.size == judged.size
         and text == report.write(judged.map(grasp => grasp.name), verdicts, layout.voxel_mm).bytes
     }
+  }
+
+  // No grasp is judged at a point outside the grid.
+  claim before survey.judge_all(_, layout, judged) {
+    every grasp in judged { model.has_grip_point_inside(grasp, layout) }
   }
 
   claim io.write_stdout.calls.size <= 1

@@ -72,6 +72,12 @@ pub Invalid is Shown {
 fn Group.in_words(self) -> Text { "{@x}, {@y} and {@z}" }
 
 pub fn check_header(names: [Text]) {
+  claim succeeds
+    == (names.has("x") == names.has("y")
+      and names.has("y") == names.has("z")
+      and names.has("jx") == names.has("jy")
+      and names.has("jy") == names.has("jz"))
+
   for group in [grip_point_columns, jaw_columns] {
     wanted = group.columns()
     missing = wanted.first_where(column => not names.has(column)) else continue
@@ -79,6 +85,62 @@ pub fn check_header(names: [Text]) {
       fail Invalid.missing_column(missing, group.in_words())
     }
   }
+}
+
+spec fn is_blank(row: csv.Reader, column: Str) -> Bool {
+  row.get(column) is not some(cell) or cell.trim() == ""
+}
+
+spec fn has_number(row: csv.Reader, column: Str, value: F64) -> Bool {
+  row.get(column) is some(cell)
+    and cell.trim().to_float() is some(number)
+    and identical(number, value)
+}
+
+spec fn is_number(row: csv.Reader, column: Str) -> Bool {
+  row.get(column) is some(cell) and cell.trim().to_float() is not none
+}
+
+spec fn are_blank(row: csv.Reader, x: Str, y: Str, z: Str) -> Bool {
+  is_blank(row, x) and is_blank(row, y) and is_blank(row, z)
+}
+
+spec fn has_vector(row: csv.Reader, x: Str, y: Str, z: Str, vector: Vector) -> Bool {
+  has_number(row, x, vector.x) and has_number(row, y, vector.y) and has_number(row, z, vector.z)
+}
+
+// Says that no group in the row is half given, and that each cell that's filled is a number.
+spec fn is_well_formed(row: csv.Reader) -> Bool {
+  (are_blank(row, "x", "y", "z")
+      or (is_number(row, "x") and is_number(row, "y") and is_number(row, "z")))
+    and (are_blank(row, "jx", "jy", "jz")
+      or (is_number(row, "jx") and is_number(row, "jy") and is_number(row, "jz")))
+    and (is_blank(row, "roll") or is_number(row, "roll"))
+}
+
+// This says nothing of a roll of a whole turn or more.
+pub spec fn gives(row: csv.Reader, pose: Pose) -> Bool {
+  point = pose.grip_point
+  has_point = if are_blank(row, "x", "y", "z") {
+    point.x == 0.0 and point.y == 0.0 and point.z == 0.0
+  } else {
+    has_vector(row, "x", "y", "z", point)
+  }
+
+  has_jaw = match pose.jaw {
+    none => are_blank(row, "jx", "jy", "jz")
+    some(jaw) => has_vector(row, "jx", "jy", "jz", jaw)
+  }
+
+  has_roll = if is_blank(row, "roll") {
+    pose.roll == 0.0
+  } else {
+    row.get("roll") is some(cell)
+      and cell.trim().to_float() is some(degrees)
+      and (degrees.abs() >= 360.0 or identical(degrees, pose.roll))
+  }
+
+  has_point and has_jaw and has_roll
 }
 
 // A column that's missing is like a blank cell.
@@ -123,6 +185,9 @@ fn read_roll(row: csv.Reader) -> Component? {
 
 // Returns the pose in the reader's current row.
 pub fn read_pose(row: csv.Reader) -> Pose {
+  claim succeeds == is_well_formed(row)
+  claim if succeeds { gives(row, result) }
+
   var pose = Pose {}
   if read_vector(row, grip_point_columns) is some(point) { pose.grip_point = point }
   pose.jaw = read_vector(row, jaw_columns)
