@@ -53,7 +53,42 @@ This is a CSV file with a header, like [testdata/grasps.csv](testdata/grasps.csv
 | `standoff` | How far back the approach starts, in mm. It can be up to a million voxels |
 | `opening` | The distance between the pads during the approach, in mm |
 
-The jaws close horizontally, across the approach. For a vertical approach, or one within a millionth of a radian of it, they close along x. Any larger tilt decides the way, so `0.001,0,-1` closes them along y, and `0,0.001,-1` along x.
+Three more groups of columns are optional. Each can be used without the others, and the columns can be in any order.
+
+| Columns | Meaning | If they're missing, or all blank in a row |
+|-|-|-|
+| `x`, `y`, `z` | The grip point, in mm from the center of the target voxel, along the grid's axes. It's never rounded to a voxel. The standoff is measured back from it, the approach ends with it midway between the pads, and neither finger closes past it | The center of the target voxel |
+| `jx`, `jy`, `jz` | The jaw direction, of any length. The fingers stand on either side of the grip point along it, and close along it. Only its part that's square to the approach counts. A finger's y points along the jaw direction crossed with the approach, so from above, `-1,0,0` is `1,0,0` given a half turn | The approach decides, as below |
+| `roll` | A turn of the whole gripper about its approach, in degrees, clockwise as seen from the wrist. It starts from where the jaws would otherwise be, and whole turns change nothing. From above, 90 turns the jaws from `1,0,0` to `0,-1,0` | No turn |
+
+With no jaw direction or roll, the jaws close horizontally, across the approach. For a vertical approach, or one within a millionth of a radian of it, they close along x. Any larger tilt decides the way, so `0.001,0,-1` closes them along y, and `0,0.001,-1` along x.
+
+In [testdata/bar.txt](testdata/bar.txt), a bar lies along x with a clamp beside its middle. The last three grasps in [testdata/bar.csv](testdata/bar.csv) try it across its width:
+
+```text
+name,dx,dy,dz,standoff,opening,x,y,z,jx,jy,jz,roll
+lengthwise,0,0,-1,20,30,,,,,,,
+middle,0,0,-1,20,30,,,,0,1,0,
+beside-clamp,0,0,-1,20,30,16,0,0,0,1,0,
+left,0,0,-1,20,30,-24,0,0,,,,90
+```
+
+```text
+Usable, by clearance:
+  1. left: 8.00 mm
+  2. beside-clamp: 4.00 mm
+Rejected:
+  lengthwise: meets the part at step 7, voxel (21, 28, 9)
+  middle: meets the fixture at step 4, voxel (28, 38, 12)
+```
+
+These are mistakes in the input:
+- A header with only some of a group's columns.
+- A row with only some of a group's cells filled, or with a value that isn't a finite number.
+- A jaw direction that's all 0, or less than 1 degree from the line of the approach, pointing either way.
+- A grip point outside the grid. One on the grid's outer face is inside.
+
+Any other column is ignored. If it has a name, it's named once on standard error, in case it's misspelled.
 
 ## The cell
 This is a text file, like [testdata/cell.txt](testdata/cell.txt), in which `#` starts a comment. Voxels are counted from 0. A block is one voxel, `X Y Z`, or two opposite corners, `X Y Z  X Y Z`.
@@ -62,10 +97,10 @@ This is a text file, like [testdata/cell.txt](testdata/cell.txt), in which `#` s
 |-|-|
 | `voxel MM` | The length of a voxel's side |
 | `grid X Y Z` | The number of voxels along each axis |
-| `target X Y Z` | The voxel that every approach ends at, midway between the pads |
+| `target X Y Z` | The voxel that grip points are measured from. An approach with no grip point ends at its center |
 | `part BLOCK` | Voxels of the target part. Give one or more |
 | `fixture BLOCK` | Any other occupied voxels. Give any number |
-| `finger BLOCK` | Voxels of one finger, which the other mirrors. Give one or more. Here x counts outward from the pad, y across it, and z back toward the wrist. y points upward, or for a vertical approach, along the grid's y from above and against it from below. The row with y and z of 0 ends up in line with the target |
+| `finger BLOCK` | Voxels of one finger, which the other mirrors. Give one or more. Here x counts outward from the pad, y across it, and z back toward the wrist. With no jaw direction or roll, y points upward, or for a vertical approach, along the grid's y from above and against it from below. The row with y and z of 0 ends up in line with the grip point |
 
 ## What's proved
 These hold for any cell and sweeps that the model returns, in a run that doesn't panic.
@@ -75,13 +110,14 @@ These hold for any cell and sweeps that the model returns, in a run that doesn't
 - Any other grasp is usable exactly when each finger sweeps a voxel of the part in the last step. If not, it has no grip, and its verdict is right about whether one finger missed or both.
 - A usable grasp's clearance, in voxels, is exactly the narrowest gap.
 - The ranking has every usable grasp once, and no others, by decreasing clearance. Ties keep their input order.
-- However the model crashes, either there are no verdicts, or every grasp has the right verdict for a sweep that the model returned for it. That sweep passed the checks below, against the bounds and the voxel's length of the cell that it's judged in.
+- If the grasps file is accepted, each row is one grasp, with the grip point, jaw direction and roll that are in that row's own cells, read as floats. A group that's blank or missing has its default, and no group is half given. A roll of a whole turn or more is only proved to be a number.
+- However the model crashes, either there are no verdicts, or every grasp has the right verdict for a sweep that the model returned when it was given that grasp, with its pose. That sweep passed the checks below, against the bounds and the voxel's length of the cell that it's judged in.
 - At most one report is printed, and it's made from those verdicts, for all the grasps that were read. Apart from `--help`, the exit code is 0 only if all of it was written.
 
-**Where the proofs stop.** They take the model's word for the cell, for the voxels in each step and their order, for which finger sweeps each voxel of the last step, and for whether the fingers leave the grid. So they don't show that the last step is really the closing, or that the voxel's length is the one in the file. They don't cover the report's text, not even that it lists the ranking in its proved order, and they don't show that there's ever a report.
+**Where the proofs stop.** They take the model's word for the cell, for the voxels in each step and their order, for which finger sweeps each voxel of the last step, and for whether the fingers leave the grid. So they don't show that the model puts the fingers at the pose that it's given, that the last step is really the closing, or that the voxel's length is the one in the file. They don't cover the report's text, not even that it lists the ranking in its proved order, and they don't show that there's ever a report.
 
 **Checked on every answer from the model.** An answer that fails is treated as a crash.
-- The cell has a part, its voxels are inside the grid's bounds, and a voxel's length is finite and above 0.
+- The cell has a part, its voxels and its target are inside the grid's bounds, and a voxel's length is finite and above 0.
 - Each swept voxel is inside those bounds, and a sweep that stays in the grid has no empty step.
 - Each voxel of the last step is marked with the finger or fingers that sweep it, and in a sweep that stays in the grid, each finger sweeps some voxel there.
 - A sweep has exactly one step for the start, one for each voxel's length of the standoff, and one for the closing. The formula for that count is only tested.
@@ -89,6 +125,10 @@ These hold for any cell and sweeps that the model returns, in a run that doesn't
 **Only tested.**
 - The model's geometry, by cases worked by hand, and voxel for voxel against a slow, exact model in test/plain_model.py, on random cells and grasps. It ignores an overlap of less than a billionth of a voxel.
 - Which voxels each finger sweeps as it closes, in the same two ways. So it's only tested that sliding along the part doesn't count, and that a resting pad does.
-- Reading both files, converting to millimeters, and writing the report. The built command's whole report is compared with the exact model's too. That each grasp is listed exactly once, under its verdict's heading, is also tested on generated verdicts.
+- Where a grip point, a jaw direction and a roll put the fingers, in the same two ways, and taking the whole turns off a roll.
+- That the same pose gets the same sweep, whether it's written by a grip point or by moving the target, and by a roll or by a jaw direction.
+- Which grip points are outside the grid, and which jaw directions are too near the approach. It's proved that every grip point passes its check before any grasp is judged.
+- Refusing a header with part of a group, naming the ignored columns, and the words of each message.
+- Reading the cell and the other columns, converting to millimeters, and writing the report. The built command's whole report is compared with the exact model's too. That each grasp is listed exactly once, under its verdict's heading, is also tested on generated verdicts.
 - That the model gives the same cell and the same sweeps after a crash. Tests kill the real one as it sweeps, as it restarts and after the report.
 - Which of the exit codes from 1 to 4 a failure gets.

@@ -16,8 +16,11 @@ import ./survey
 
 // Ranks parallel-jaw grasps by clearance, and rejects those that collide.
 data Options {
-  cell: cli.File,    // the voxel grid of the cell and the gripper
-  grasps: cli.File,  // a CSV file with the columns name, dx, dy, dz, standoff and opening
+  // the voxel grid of the cell and the gripper
+  cell: cli.File,
+  // a CSV file with the columns name, dx, dy, dz, standoff and opening, and optionally a grip point
+  // (x, y, z), a jaw direction (jx, jy, jz) and a roll
+  grasps: cli.File,
 }
 
 Options is cli.Cli { cell as "CELL", grasps as "GRASPS" }

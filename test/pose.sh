@@ -17,8 +17,19 @@ expect_mistake() {
   test ! -s out
 }
 
-# Each grip point moves the fingers, and is never rounded to a voxel.
+# This is the example in README.md.
 cp "$(dirname "$0")"/../testdata/bar.txt cell.txt
+cp "$(dirname "$0")"/../testdata/bar.csv grasps.csv
+expect_report <<'END'
+Usable, by clearance:
+  1. left: 8.00 mm
+  2. beside-clamp: 4.00 mm
+Rejected:
+  lengthwise: meets the part at step 7, voxel (21, 28, 9)
+  middle: meets the fixture at step 4, voxel (28, 38, 12)
+END
+
+# Each grip point moves the fingers, and is never rounded to a voxel.
 cat > grasps.csv <<'END'
 name,dx,dy,dz,standoff,opening,x,y,z
 target,1,0,0,0,30,,,
