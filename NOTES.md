@@ -1,7 +1,7 @@
 # Notes
 
 ## Open questions
-None.
+- The ticket for `--repeats` takes a half turn to only swap the fingers. But if a finger is lopsided along its y, as with a lug on one side, a half turn moves the lug, and one row can be clear while the other collides. Rules 1, 4 and 11 are kept, so such a row gets its own verdict, and is marked only if that's the same. Should it be left unmarked even then, since it's really another grasp? For now it's marked, as the ticket says.
 
 ## Rules that must always hold
 1. A grasp whose fingers meet anything before the jaws close is rejected.
@@ -16,6 +16,8 @@ None.
 10. Every grasp is in the report exactly once, and one that collides is always under `Rejected:`.
 11. A grasp is judged at exactly the pose that its own row gives, whatever the other rows say and however the model crashes. A pose that's half given is never judged.
 12. The same pose gets the same verdict however it's written: by a grip point or by moving the cell's target, by a roll or by a jaw direction.
+13. A grasp that's marked `(same as NAME)` names an earlier row that it repeats, and that has the very same verdict.
+14. `--repeats` only adds marks. It never changes a verdict or a rank, and without it nothing is marked.
 
 ## Other rules
 - If a grasp crashes the model in all three attempts, there's no report, and every such grasp is named. A ranking without it could be a different ranking.
@@ -34,3 +36,7 @@ None.
 - A grip point outside the grid is a mistake in the input. One within a billionth of a voxel of the outer face counts as on it, and so as inside.
 - A jaw direction less than 1 degree from the line of the approach is a mistake in the input. One that falls short by under a trillionth of a degree is put down to rounding, and allowed.
 - Whole turns are taken off a roll as it's written, before it's rounded to a float, so `3.6e300` is no roll at all. As in any column, a number too large for a float is refused.
+- With `--repeats`, a mark names the first earlier row that the grasp repeats and that has the same verdict. If there's none, there's no mark. Two usable grasps have the same verdict if their clearances are equal before rounding.
+- A repeat goes unswept only if an earlier row put the fingers in exactly the same places. So it's still swept if its roll only matches by the allowance for rounding, or if it's a half turn away and the finger's blocks don't mirror each other in y.
+- Repeats are found by comparing floats. So that rolls written a trillionth of a degree apart always match, their floats may be up to 1.06 trillionths apart.
+- If the model can't sweep a row, a repeat of that row gets three attempts of its own.
