@@ -1,4 +1,4 @@
-// sweepcheck CELL GRASPS
+// sweepcheck [--repeats] CELL GRASPS
 //
 // Ranks the usable grasps by clearance, and says why each of the others isn't usable.
 import cli
@@ -11,8 +11,10 @@ import system
 import tasks
 import ./grasps { Grasp }
 import ./model { Scene }
+import ./repeats
 import ./report
 import ./survey
+import ./verdicts { Verdict }
 
 // Ranks parallel-jaw grasps by clearance, and rejects those that collide.
 data Options {
@@ -21,6 +23,8 @@ data Options {
   // a CSV file with the columns name, dx, dy, dz, standoff and opening, and optionally a grip point
   // (x, y, z), a jaw direction (jx, jy, jz) and a roll
   grasps: cli.File,
+  // mark each grasp that repeats an earlier one with (same as NAME)
+  repeats: Bool,
 }
 
 Options is cli.Cli { cell as "CELL", grasps as "GRASPS" }
@@ -69,6 +73,16 @@ fn digest_of(file: cli.File) -> Text {
   codec.hex(sha256.sha256(contents))
 }
 
+fn report_on(judged: [Grasp], verdicts: [Verdict], voxel_mm: F64, marks_repeats: Bool) -> Text {
+  originals: List<Size?> = if marks_repeats {
+    repeats.find_originals(judged, verdicts)
+  } else {
+    List.filled(judged.size, none)
+  }
+
+  report.write(judged.map(grasp => grasp.name), verdicts, originals, voxel_mm)
+}
+
 fn run(options: Options) {
   // All that's ever printed is the report on every grasp that was read, in the cell that was
   // loaded.
@@ -79,7 +93,7 @@ fn run(options: Options) {
         and last read_grasps returned candidates
         and identical(candidates[..], judged)
         and verdicts.size == judged.size
-        and text == report.write(judged.map(grasp => grasp.name), verdicts, layout.voxel_mm).bytes
+        and text == report_on(judged, verdicts, layout.voxel_mm, options.repeats).bytes
     }
   }
 
@@ -121,9 +135,7 @@ fn run(options: Options) {
     fail Failure { problem: :no_answer, messages: lines + ["no grasps were ranked"] }
   }
 
-  io.write_stdout(
-    report.write(candidates.map(grasp => grasp.name), verdicts, layout.voxel_mm)
-  ) catch e {
+  io.write_stdout(report_on(candidates, verdicts, layout.voxel_mm, options.repeats)) catch e {
     fail Failure { problem: :lost_output, messages: ["the report is incomplete: {e}"] }
   }
 }

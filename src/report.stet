@@ -28,22 +28,29 @@ fn section(title: Str, lines: [Text]) -> Text {
   "{title}:\n" + lines.map(line => "  {line}\n").join("")
 }
 
-pub fn write(names: [Text], verdicts: [Verdict], voxel_mm: F64) -> Text {
-  require names.size == verdicts.size
+fn entry(names: [Text], originals: [Size?], position: Size, finding: Str) -> Text {
+  mark = if originals[position] is some(original) { " (same as {names[original]})" } else { "" }
+  "{names[position]}: {finding}{mark}"
+}
+
+// `originals` has the position of the grasp that each one is marked as the same as, if any.
+pub fn write(names: [Text], verdicts: [Verdict], originals: [Size?], voxel_mm: F64) -> Text {
+  require names.size == verdicts.size, names.size == originals.size
 
   var usable = List<Text>(), rejected = List<Text>()
   var no_grip = List<Text>(), unchecked = List<Text>()
   for place, ranked in rank(verdicts) {
     clearance = millimeters(ranked.clearance, voxel_mm)
-    usable.push("{place + 1}. {names[ranked.position]}: {clearance} mm")
+    usable.push("{place + 1}. " + entry(names, originals, ranked.position, "{clearance} mm"))
   }
 
   for position, verdict in verdicts {
     match verdict {
       :usable(_) => {}
-      :rejected(contact) => rejected.push("{names[position]}: {reason(contact)}")
-      :no_grip(miss) => no_grip.push("{names[position]}: {miss_reason(miss)}")
-      :leaves_grid => unchecked.push("{names[position]}: the fingers leave the grid")
+      :rejected(contact) => rejected.push(entry(names, originals, position, reason(contact)))
+      :no_grip(miss) => no_grip.push(entry(names, originals, position, miss_reason(miss)))
+      :leaves_grid =>
+        unchecked.push(entry(names, originals, position, "the fingers leave the grid"))
     }
   }
 

@@ -5,6 +5,8 @@ fn usable(squared: SquaredGap) -> Verdict {
   :usable(Gap { step: 0, swept: at(0), occupied: at(0), squared })
 }
 
+fn unmarked(count: Size) -> List<Size?> { List.filled(count, none) }
+
 test millimeters {
   0, 2.0 => "0.00"
   9, 0.7 => "2.10"
@@ -37,7 +39,7 @@ test "each grasp is listed once, under its own name" {
     :no_grip(:both_fingers),
   ]
 
-  expect write(["a", "b", "c", "d", "e", "f", "g"], verdicts, 1.5) == """
+  expect write(["a", "b", "c", "d", "e", "f", "g"], verdicts, unmarked(7), 1.5) == """
     Usable, by clearance:
       1. d: 3.00 mm
       2. b: 1.50 mm
@@ -68,7 +70,7 @@ test "any verdicts put each grasp in exactly one list, which is its verdict's" (
   verdicts: List<Verdict>,
 ) {
   names = List.filled_by(verdicts.size, position => "g{position}")
-  report = write(names, verdicts, 1.0)
+  report = write(names, verdicts, unmarked(names.size), 1.0)
   for position, verdict in verdicts {
     heading = match verdict {
       :usable(_) => "Usable, by clearance:"
@@ -82,6 +84,6 @@ test "any verdicts put each grasp in exactly one list, which is its verdict's" (
 }
 
 test "an empty ranking is pointed out" {
-  expect write(["a"], [:leaves_grid], 1.0)
+  expect write(["a"], [:leaves_grid], unmarked(1), 1.0)
     == "No grasp is usable.\nNot checked:\n  a: the fingers leave the grid\n"
 }

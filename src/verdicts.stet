@@ -52,6 +52,11 @@ pub fn judge(cell: Cell, sweep: Sweep) -> Verdict {
   :usable(gap else panic("the cell has a part, and fingers that stay in the grid sweep some voxel"))
 }
 
+// Where a usable grasp's narrowest gap lies is no part of its verdict.
+pub fn is_same(a: Verdict, b: Verdict) -> Bool {
+  if a is :usable(one) and b is :usable(other) { one.squared == other.squared } else { a == b }
+}
+
 // A usable grasp, by its position in the input.
 pub data Ranked { position: Size, clearance: SquaredGap }
 

@@ -1,0 +1,52 @@
+// Finds the grasps that repeat an earlier one.
+import ./grasps { Grasp }
+import ./pose { Vector }
+import ./verdicts { Verdict, is_same }
+
+// This is a trillionth of a degree, and the most that reading two rolls as floats can add to it.
+const rounding_degrees = 1e-12 + 6e-14
+
+fn half_turns(grasp: Grasp) -> F64 { (grasp.pose.roll / 180.0).round_half_ceiling() }
+
+// Returns the roll less its half turns, from -90 up to 90. That takes no rounding.
+fn rest_of_roll(grasp: Grasp) -> F64 { grasp.pose.roll - 180.0 * half_turns(grasp) }
+
+fn are_opposite(a: Vector?, b: Vector?) -> Bool {
+  a is some(u) and b is some(v) and u.x == -v.x and u.y == -v.y and u.z == -v.z
+}
+
+fn are_alike_but_for_roll(a: Grasp, b: Grasp) -> Bool {
+  a.dx == b.dx
+    and a.dy == b.dy
+    and a.dz == b.dz
+    and a.standoff == b.standoff
+    and a.opening == b.opening
+    and a.pose.grip_point == b.pose.grip_point
+    and (a.pose.jaw == b.pose.jaw or are_opposite(a.pose.jaw, b.pose.jaw))
+}
+
+fn is_repeat(grasp: Grasp, earlier: Grasp) -> Bool {
+  if not are_alike_but_for_roll(grasp, earlier) { return false }
+  apart = (rest_of_roll(grasp) - rest_of_roll(earlier)).abs()
+  apart <= rounding_degrees or 180.0 - apart <= rounding_degrees
+}
+
+// Returns each grasp's original, which is the first earlier grasp that it repeats and that has the
+// same verdict. A repeat's verdict can differ, as when a half turn swings a finger's lug around.
+pub fn find_originals(grasps: [Grasp], verdicts: [Verdict]) -> List<Size?> {
+  require grasps.size == verdicts.size
+
+  var originals = List<Size?>(), distinct = List<Size>()
+  for position, grasp in grasps {
+    original: Size? = distinct.first_where(earlier => {
+      is_repeat(grasp, grasps[earlier]) and is_same(verdicts[position], verdicts[earlier])
+    })
+
+    // Whatever repeats an exact repeat also repeats its original, so the search can leave it out.
+    is_exact = original is some(earlier) and rest_of_roll(grasp) == rest_of_roll(grasps[earlier])
+    if not is_exact { distinct.push(position) }
+    originals.push(original)
+  }
+
+  originals
+}
