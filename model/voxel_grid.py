@@ -60,6 +60,13 @@ class Grid:
         except (MemoryError, OverflowError):
             raise FormatError("the grid doesn't fit in memory") from None
 
+    def has_symmetric_finger(self):
+        """Says whether the finger has each block's mirror image in y, so a half turn only swaps the two."""
+        mirrored = {
+            Block((low[0], -high[1], low[2]), (high[0], -low[1], high[2])) for low, high in self.finger
+        }
+        return mirrored == set(self.finger)
+
     def _holds(self, voxel):
         return all(0 <= index < size for index, size in zip(voxel, self.size))
 

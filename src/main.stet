@@ -23,7 +23,8 @@ data Options {
   // a CSV file with the columns name, dx, dy, dz, standoff and opening, and optionally a grip point
   // (x, y, z), a jaw direction (jx, jy, jz) and a roll
   grasps: cli.File,
-  // mark each grasp that repeats an earlier one with (same as NAME)
+  // mark each grasp that repeats an earlier one with (same as NAME), and skip its sweep if it can't
+  // differ
   repeats: Bool,
 }
 
@@ -87,7 +88,7 @@ fn run(options: Options) {
   // All that's ever printed is the report on every grasp that was read, in the cell that was
   // loaded.
   claim before io.write_stdout(text) {
-    any survey.judge_all(_, layout, judged) returned verdicts {
+    any survey.judge_all(_, layout, judged, _) returned verdicts {
       last survey.load returned loaded
         and identical(loaded, layout)
         and last read_grasps returned candidates
@@ -98,7 +99,7 @@ fn run(options: Options) {
   }
 
   // No grasp is judged at a point outside the grid.
-  claim before survey.judge_all(_, layout, judged) {
+  claim before survey.judge_all(_, layout, judged, _) {
     every grasp in judged { model.has_grip_point_inside(grasp, layout) }
   }
 
@@ -130,7 +131,7 @@ fn run(options: Options) {
     }
   }
 
-  verdicts = survey.judge_all(scene, layout, candidates) catch unswept {
+  verdicts = survey.judge_all(scene, layout, candidates, options.repeats) catch unswept {
     lines = unswept.grasps.map(((name, trouble)) => "the model couldn't sweep {name}: {trouble}")
     fail Failure { problem: :no_answer, messages: lines + ["no grasps were ranked"] }
   }

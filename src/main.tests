@@ -102,6 +102,41 @@ test "a grip point outside the grid is refused before any grasp is swept" {
   expect Model.sweep never called
 }
 
+fn half_turns() -> List<u8> {
+  concat(["roll,", header, "0,a,0,0,-1,2,30\n180,b,0,0,-1,2,30\n360,c,0,0,-1,2,30\n"])
+}
+
+test "a repeat isn't swept again, unless the option is left out" {
+  Fs.files["grasps.csv"] = half_turns()
+  expect command() == 0 and Model.sweep.calls.size == 3
+
+  Env.arguments.push("--repeats")
+  expect command() == 0 and Model.sweep.calls.size == 3 + 1
+  expect Stdout.out == """
+    Usable, by clearance:
+      1. a: 2.00 mm
+      2. b: 2.00 mm
+      3. c: 2.00 mm
+    Usable, by clearance:
+      1. a: 2.00 mm
+      2. b: 2.00 mm (same as a)
+      3. c: 2.00 mm (same as a)
+
+    """
+}
+
+test "a repeat of a grasp that the model can't sweep is tried itself" {
+  Fs.files["grasps.csv"] = half_turns()
+  Env.arguments.push("--repeats")
+  for _ in 0..7 { Model.sweep.answer_next(:malformed) }
+  expect command() == 3 and Stdout.out == ""
+  expect Log.lines == [
+    "sweepcheck: the model couldn't sweep a: its answer couldn't be read",
+    "sweepcheck: the model couldn't sweep b: its answer couldn't be read",
+    "sweepcheck: no grasps were ranked",
+  ]
+}
+
 test "a missing file is named" {
   Env.arguments = each(["missing", "grasps.csv"], ["testdata/cell.txt", "missing"])
   expect command() == 4 and Log.lines == ["sweepcheck: missing: no such file or folder"]

@@ -41,7 +41,8 @@ class Scene:
         except voxel_grid.FormatError as error:
             return Loaded.invalid(str(error))
         cell = Cell(part=_solid(grid.part), fixture=_solid(grid.fixture))
-        return Loaded.valid(Layout(grid.voxel_mm, Bounds(*grid.size), Voxel(*grid.target), cell))
+        bounds, target = Bounds(*grid.size), Voxel(*grid.target)
+        return Loaded.valid(Layout(grid.voxel_mm, bounds, target, cell, grid.has_symmetric_finger()))
 
     def sweep(self, grasp, _bounds, _voxel_mm):
         direction = (grasp.dx, grasp.dy, grasp.dz)

@@ -10,7 +10,15 @@ pub data Bounds { x: Size, y: Size, z: Size }
 
 pub type VoxelLength = F64 where it.is_finite() and it > 0.0
 
-pub data Layout { voxel_mm: VoxelLength, bounds: Bounds, target: Voxel, cell: Cell }
+pub data Layout {
+  voxel_mm: VoxelLength,
+  bounds: Bounds,
+  target: Voxel,
+  cell: Cell,
+  // If so, a half turn about the approach only swaps the two fingers.
+  has_symmetric_finger: Bool = false,
+}
+
 pub type Loaded = valid(Layout) | invalid(Text)
 
 // The cell and the gripper, as the model holds them.

@@ -31,6 +31,16 @@ fn is_repeat(grasp: Grasp, earlier: Grasp) -> Bool {
   apart <= rounding_degrees or 180.0 - apart <= rounding_degrees
 }
 
+// Says whether two grasps put the fingers in exactly the same places, so one sweep does for both.
+// This allows nothing for rounding, since the slightest turn can bring a finger into contact.
+pub fn are_twins(a: Grasp, b: Grasp, has_symmetric_finger: Bool) -> Bool {
+  if not are_alike_but_for_roll(a, b) or rest_of_roll(a) != rest_of_roll(b) { return false }
+
+  // Negating the jaw direction is a half turn too, so it undoes one.
+  is_rolled_over = (half_turns(a) - half_turns(b)).floor_mod(2.0) == 1.0
+  has_symmetric_finger or is_rolled_over == (a.pose.jaw != b.pose.jaw)
+}
+
 // Returns each grasp's original, which is the first earlier grasp that it repeats and that has the
 // same verdict. A repeat's verdict can differ, as when a half turn swings a finger's lug around.
 pub fn find_originals(grasps: [Grasp], verdicts: [Verdict]) -> List<Size?> {

@@ -69,6 +69,26 @@ test "rolls may be a trillionth of a degree from whole half turns apart, and no 
   }
 }
 
+// Says whether these are twins with a symmetric finger, and with a lopsided one.
+fn twins_with(a: Str, b: Str) -> (Bool, Bool) {
+  pair = grasps_in(["0,0,-1,20,30,,,,{a}", "0,0,-1,20,30,,,,{b}"])
+  (are_twins(pair[0], pair[1], true), are_twins(pair[0], pair[1], false))
+}
+
+test twins_with {
+  ",,,", ",,,-360"           => (true, true)
+  ",,,-90", ",,,270"         => (true, true)
+  ",,,180", ",,,-180"        => (true, true)
+  ",,,90", ",,,-90"          => (true, false)
+  ",,,-330", ",,,210"        => (true, false)
+  "1,4,0,30", "-1,-4,0,30"   => (true, false)
+  "1,4,0,30", "-1,-4,0,-150" => (true, true)
+  "1,4,0,", "-1,4,0,"        => (false, false)
+  "1,0,0,", ",,,"            => (false, false)
+  ",,,", ",,,90"             => (false, false)
+  ",,,180", ",,,1e-20"       => (false, false)
+}
+
 fn usable(squared: SquaredGap, x: Int = 0) -> Verdict {
   :usable(Gap { step: 0, swept: at(x), occupied: at(x), squared })
 }

@@ -3,6 +3,7 @@ import tasks
 import ./grasps { Grasp }
 import ./grid { Sweep, Voxel, has_voxels, is_in }
 import ./model { Layout, Model, Scene, fits, is_inside }
+import ./repeats { are_twins }
 import ./verdicts { Verdict, is_right, judge }
 
 const max_attempts = 3
@@ -79,15 +80,23 @@ fn ask_for_sweep(scene: Scene, grasp: Grasp, layout: Layout) -> Sweep {
   })
 }
 
+data Swept { grasp: Grasp, verdict: Verdict }
+
 // Returns a verdict for every grasp, or none at all, since leaving one out could change the
-// ranking.
-pub fn judge_all(scene: Scene, layout: Layout, grasps: [Grasp]) -> List<Verdict> {
+// ranking. With `skips_twins`, a grasp takes the verdict of a twin that's been swept.
+pub fn judge_all(
+  scene: Scene,
+  layout: Layout,
+  grasps: [Grasp],
+  skips_twins: Bool,
+) -> List<Verdict> {
   proved require has_voxels(layout.cell.part)
   claim if succeeds { result.size == grasps.size }
   claim if succeeds {
     every position, verdict in result {
       any Model.sweep(_, grasp, _, _) returned answer {
-        identical(grasp, grasps[position])
+        (identical(grasp, grasps[position])
+            or (skips_twins and are_twins(grasps[position], grasp, layout.has_symmetric_finger)))
           and answer is :ok(sweep)
           and fits(sweep, grasp, layout)
           and is_right(verdict, layout.cell, sweep)
@@ -103,13 +112,22 @@ pub fn judge_all(scene: Scene, layout: Layout, grasps: [Grasp]) -> List<Verdict>
   }
 
   var verdicts = List<Verdict>(), unswept = List<(Text, Trouble)>()
+  var swept = List<Swept>()
   for grasp in grasps {
+    if swept.first_where(earlier => are_twins(grasp, earlier.grasp, layout.has_symmetric_finger))
+        is some(twin) {
+      verdicts.push(twin.verdict)
+      continue
+    }
+
     sweep = ask_for_sweep(scene, grasp, layout) catch trouble {
       unswept.push((grasp.name, trouble))
       continue
     }
 
-    verdicts.push(judge(layout.cell, sweep))
+    verdict = judge(layout.cell, sweep)
+    verdicts.push(verdict)
+    if skips_twins { swept.push(Swept { grasp, verdict }) }
   }
 
   if not unswept.is_empty() { fail Unswept { grasps: unswept } }

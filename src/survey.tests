@@ -55,7 +55,7 @@ fn judge_despite(take faults: List<Fault?>) -> List<Verdict> {
   scene = open_scene()
   layout = load(scene)
   with Faults = Plan { faults } {
-    with Model = Faulty {} { judge_all(scene, layout, three_grasps()) }
+    with Model = Faulty {} { judge_all(scene, layout, three_grasps(), skips_twins: false) }
   }
 }
 

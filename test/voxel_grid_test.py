@@ -33,6 +33,20 @@ class Loading(unittest.TestCase):
         self.assertIn((1, 2, 3), grid.part)
         self.assertNotIn((2, 1, 3), grid.part)
 
+    def test_a_finger_is_symmetric_if_its_blocks_mirror_each_other_in_y(self):
+        for blocks, expected in [
+            ([], True),
+            (["0 0 3"], True),
+            (["0 2 0  1 3 1", "1 -2 1  0 -3 0"], True),
+            (["0 2 0"], False),
+            (["0 -1 3  0 2 3"], False),
+            (["0 2 0", "1 -2 0"], False),
+            (["0 2 0", "0 -2 0  0 -2 1"], False),
+        ]:
+            with self.subTest(blocks):
+                grid = Grid(CELL + "".join(f"finger {block}\n" for block in blocks))
+                self.assertEqual(grid.has_symmetric_finger(), expected)
+
     def test_each_mistake_is_named(self):
         for text, message in [
             ("", "there's no voxel line"),
