@@ -16,10 +16,10 @@ GRASPS = "name,dx,dy,dz,standoff,opening\n" + "".join(
 )
 
 
-def start(grasps=GRASPS, cell=CELL):
+def start(grasps=GRASPS, cell=CELL, options=()):
     Path("cell.txt").write_text(cell)
     Path("grasps.csv").write_text(grasps)
-    command = [os.environ["PROGRAM"], "cell.txt", "grasps.csv"]
+    command = [os.environ["PROGRAM"], *options, "cell.txt", "grasps.csv"]
     return subprocess.Popen(command, stdout=subprocess.PIPE, stderr=subprocess.PIPE, text=True)
 
 
@@ -85,6 +85,20 @@ class Crashes(unittest.TestCase):
         self.assertEqual(len({line.partition(": ")[2] for line in expected.splitlines()} - {""}), 5)
 
         program = start(grasps, bar)
+        os.kill(next(busy_models(program)), signal.SIGKILL)
+        report, errors = program.communicate()
+        self.assertEqual(errors.count("killed by signal"), 1)
+        self.assertEqual((program.returncode, report), (0, expected))
+
+    def test_a_crash_leaves_each_repeat_with_its_mark(self):
+        bar = (TESTDATA / "bar.txt").read_text()
+        grasps = "name,dx,dy,dz,standoff,opening,roll\n" + "".join(
+            f"g{roll},0,0,-1,20,30,{roll}\n" for roll in range(0, 360, 4)
+        )
+        expected, _ = start(grasps, bar, ["--repeats"]).communicate()
+        self.assertEqual(expected.count("(same as "), 45)
+
+        program = start(grasps, bar, ["--repeats"])
         os.kill(next(busy_models(program)), signal.SIGKILL)
         report, errors = program.communicate()
         self.assertEqual(errors.count("killed by signal"), 1)

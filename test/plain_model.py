@@ -25,10 +25,24 @@ def voxels_of(blocks):
     }
 
 
-def report(cell, grasps):
-    """Returns what the command prints for a dict of grasps by name."""
+def is_repeat(a, b):
+    def numbers(grasp):
+        return list(grasp.direction), grasp.standoff, grasp.opening, list(grasp.grip_point or (0, 0, 0))
+
+    def either_way(vector):
+        return vector and {tuple(vector), tuple(-part for part in vector)}
+
+    return (
+        numbers(a) == numbers(b)
+        and either_way(a.jaw) == either_way(b.jaw)
+        and either_way(a.roll or (1, 0)) == either_way(b.roll or (1, 0))
+    )
+
+
+def report(cell, grasps, marks_repeats=False):
+    """Returns what the command prints for a dict of grasps by name. It sweeps even a repeat."""
     part, fixture = voxels_of(cell.part), voxels_of(cell.fixture)
-    gaps, rejected, no_grip, unchecked = {}, [], [], []
+    gaps, rejected, no_grip, unchecked = {}, {}, {}, {}
     for name, grasp in grasps.items():
         steps, closings, leaves_grid = sweep(cell, grasp)
         closing = len(steps) - 1
@@ -40,11 +54,11 @@ def report(cell, grasps):
             step, voxel = contacts[0]
             obstacle = "fixture" if voxel in fixture else "part"
             when = f"{step} (closing)" if step == closing else step
-            rejected.append(f"{name}: meets the {obstacle} at step {when}, voxel {voxel}")
+            rejected[name] = f"meets the {obstacle} at step {when}, voxel {voxel}"
         elif leaves_grid:
-            unchecked.append(f"{name}: the fingers leave the grid")
+            unchecked[name] = "the fingers leave the grid"
         elif misses:
-            no_grip.append(f"{name}: {'neither' if misses == 2 else 'only one'} finger meets the part")
+            no_grip[name] = f"{'neither' if misses == 2 else 'only one'} finger meets the part"
         else:
             gaps[name] = min(
                 sum(max(abs(a - b) - 1, 0) ** 2 for a, b in zip(voxel, other))
@@ -52,14 +66,28 @@ def report(cell, grasps):
                 for other in forbidden[step]
             )
 
+    verdicts = gaps | rejected | no_grip | unchecked
+
+    def mark(name):
+        for earlier in itertools.takewhile(lambda other: other != name, grasps):
+            if marks_repeats and is_repeat(grasps[name], grasps[earlier]) and verdicts[name] == verdicts[earlier]:
+                return f" (same as {earlier})"
+        return ""
+
+    def listed(reasons):
+        return [f"{name}: {reason}{mark(name)}" for name, reason in reasons.items()]
+
     usable = []
     for place, name in enumerate(sorted(gaps, key=lambda name: -gaps[name]), start=1):
         hundredths = math.isqrt(math.floor(gaps[name] * (cell.voxel_mm * 100) ** 2))
-        usable.append(f"{place}. {name}: {hundredths // 100}.{hundredths % 100:02} mm")
+        usable.append(f"{place}. {name}: {hundredths // 100}.{hundredths % 100:02} mm{mark(name)}")
 
     text = "" if usable else "No grasp is usable.\n"
     for title, lines in [
-        ("Usable, by clearance", usable), ("Rejected", rejected), ("No grip", no_grip), ("Not checked", unchecked),
+        ("Usable, by clearance", usable),
+        ("Rejected", listed(rejected)),
+        ("No grip", listed(no_grip)),
+        ("Not checked", listed(unchecked)),
     ]:
         if lines:
             text += f"{title}:\n" + "".join(f"  {line}\n" for line in lines)
