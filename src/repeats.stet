@@ -1,4 +1,5 @@
 // Finds the grasps that repeat an earlier one.
+import arrays
 import ./grasps { Grasp }
 import ./pose { Vector }
 import ./verdicts { Verdict, is_same }
@@ -25,6 +26,28 @@ fn are_alike_but_for_roll(a: Grasp, b: Grasp) -> Bool {
     and (a.pose.jaw == b.pose.jaw or are_opposite(a.pose.jaw, b.pose.jaw))
 }
 
+// Grasps that are alike but for their rolls are in one group, so a search needn't look in others.
+pub type Group = [u64; 11]
+
+pub fn group_of(grasp: Grasp) -> Group {
+  point = grasp.pose.grip_point
+  jaw = grasp.pose.jaw else Vector { x: 0.0, y: 0.0, z: 0.0 }
+  numbers = [
+    grasp.dx,
+    grasp.dy,
+    grasp.dz,
+    grasp.standoff,
+    grasp.opening,
+    point.x,
+    point.y,
+    point.z,
+    jaw.x,
+    jaw.y,
+    jaw.z,
+  ]
+  arrays.map(numbers, number => number.abs().bits())
+}
+
 fn is_repeat(grasp: Grasp, earlier: Grasp) -> Bool {
   if not are_alike_but_for_roll(grasp, earlier) { return false }
   apart = (rest_of_roll(grasp) - rest_of_roll(earlier)).abs()
@@ -46,8 +69,9 @@ pub fn are_twins(a: Grasp, b: Grasp, has_symmetric_finger: Bool) -> Bool {
 pub fn find_originals(grasps: [Grasp], verdicts: [Verdict]) -> List<Size?> {
   require grasps.size == verdicts.size
 
-  var originals = List<Size?>(), distinct = List<Size>()
+  var originals = List<Size?>(), groups = Map<Group, List<Size>>()
   for position, grasp in grasps {
+    edit distinct = groups.get_or_insert(group_of(grasp), [])
     original: Size? = distinct.first_where(earlier => {
       is_repeat(grasp, grasps[earlier]) and is_same(verdicts[position], verdicts[earlier])
     })

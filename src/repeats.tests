@@ -13,7 +13,7 @@ fn grasps_in(rows: [Text]) -> List<Grasp> {
 fn rows_repeat(a: Str, b: Str) -> Bool {
   pair = grasps_in([a, b])
   expect is_repeat(pair[0], pair[1]) == is_repeat(pair[1], pair[0])
-  is_repeat(pair[1], pair[0])
+  find_originals(pair, [:leaves_grid, :leaves_grid])[1] == 0
 }
 
 test rows_repeat {

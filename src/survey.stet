@@ -3,7 +3,7 @@ import tasks
 import ./grasps { Grasp }
 import ./grid { Sweep, Voxel, has_voxels, is_in }
 import ./model { Layout, Model, Scene, fits, is_inside }
-import ./repeats { are_twins }
+import ./repeats { Group, are_twins, group_of }
 import ./verdicts { Verdict, is_right, judge }
 
 const max_attempts = 3
@@ -82,6 +82,11 @@ fn ask_for_sweep(scene: Scene, grasp: Grasp, layout: Layout) -> Sweep {
 
 data Swept { grasp: Grasp, verdict: Verdict }
 
+fn verdict_of_twin(swept: Map<Group, List<Swept>>, grasp: Grasp, layout: Layout) -> Verdict? {
+  group = try swept.get(group_of(grasp))
+  group.first_where(other => are_twins(grasp, other.grasp, layout.has_symmetric_finger))?.verdict
+}
+
 // Returns a verdict for every grasp, or none at all, since leaving one out could change the
 // ranking. With `skips_twins`, a grasp takes the verdict of a twin that's been swept.
 pub fn judge_all(
@@ -112,11 +117,10 @@ pub fn judge_all(
   }
 
   var verdicts = List<Verdict>(), unswept = List<(Text, Trouble)>()
-  var swept = List<Swept>()
+  var swept = Map<Group, List<Swept>>()
   for grasp in grasps {
-    if swept.first_where(earlier => are_twins(grasp, earlier.grasp, layout.has_symmetric_finger))
-        is some(twin) {
-      verdicts.push(twin.verdict)
+    if skips_twins and verdict_of_twin(swept, grasp, layout) is some(verdict) {
+      verdicts.push(verdict)
       continue
     }
 
@@ -127,7 +131,9 @@ pub fn judge_all(
 
     verdict = judge(layout.cell, sweep)
     verdicts.push(verdict)
-    if skips_twins { swept.push(Swept { grasp, verdict }) }
+    if skips_twins {
+      swept.get_or_insert(group_of(grasp), []).push(Swept { grasp, verdict })
+    }
   }
 
   if not unswept.is_empty() { fail Unswept { grasps: unswept } }
