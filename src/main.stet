@@ -74,14 +74,15 @@ fn digest_of(file: cli.File) -> Text {
   codec.hex(sha256.sha256(contents))
 }
 
-fn report_on(judged: [Grasp], verdicts: [Verdict], voxel_mm: F64, marks_repeats: Bool) -> Text {
-  originals: List<Size?> = if marks_repeats {
-    repeats.find_originals(judged, verdicts)
+fn originals_to_mark(options: Options, judged: [Grasp], verdicts: [Verdict]) -> List<Size?> {
+  claim if options.repeats {
+    result == repeats.find_originals(judged, verdicts)
   } else {
-    List.filled(judged.size, none)
+    every original in result { original is none }
   }
 
-  report.write(judged.map(grasp => grasp.name), verdicts, originals, voxel_mm)
+  if not options.repeats { return List.filled(judged.size, none) }
+  repeats.find_originals(judged, verdicts)
 }
 
 fn run(options: Options) {
@@ -94,7 +95,13 @@ fn run(options: Options) {
         and last read_grasps returned candidates
         and identical(candidates[..], judged)
         and verdicts.size == judged.size
-        and text == report_on(judged, verdicts, layout.voxel_mm, options.repeats).bytes
+        and text
+          == report.write(
+            judged.map(grasp => grasp.name),
+            verdicts,
+            originals_to_mark(options, judged, verdicts),
+            layout.voxel_mm,
+          ).bytes
     }
   }
 
@@ -102,6 +109,9 @@ fn run(options: Options) {
   claim before survey.judge_all(_, layout, judged, _) {
     every grasp in judged { model.has_grip_point_inside(grasp, layout) }
   }
+
+  // Without the option, every grasp is swept.
+  claim before survey.judge_all(_, _, _, skips_twins) { skips_twins == options.repeats }
 
   claim io.write_stdout.calls.size <= 1
   claim never uses Stdout except [io.write_stdout]
@@ -136,7 +146,9 @@ fn run(options: Options) {
     fail Failure { problem: :no_answer, messages: lines + ["no grasps were ranked"] }
   }
 
-  io.write_stdout(report_on(candidates, verdicts, layout.voxel_mm, options.repeats)) catch e {
+  names = candidates.map(grasp => grasp.name)
+  originals = originals_to_mark(options, candidates, verdicts)
+  io.write_stdout(report.write(names, verdicts, originals, layout.voxel_mm)) catch e {
     fail Failure { problem: :lost_output, messages: ["the report is incomplete: {e}"] }
   }
 }

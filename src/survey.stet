@@ -83,6 +83,14 @@ fn ask_for_sweep(scene: Scene, grasp: Grasp, layout: Layout) -> Sweep {
 data Swept { grasp: Grasp, verdict: Verdict }
 
 fn verdict_of_twin(swept: Map<Group, List<Swept>>, grasp: Grasp, layout: Layout) -> Verdict? {
+  claim if result is some(verdict) {
+    any _, group in swept {
+      any entry in group {
+        entry.verdict == verdict and are_twins(grasp, entry.grasp, layout.has_symmetric_finger)
+      }
+    }
+  }
+
   group = try swept.get(group_of(grasp))
   group.first_where(other => are_twins(grasp, other.grasp, layout.has_symmetric_finger))?.verdict
 }
@@ -119,6 +127,17 @@ pub fn judge_all(
   var verdicts = List<Verdict>(), unswept = List<(Text, Trouble)>()
   var swept = Map<Group, List<Swept>>()
   for grasp in grasps {
+    invariant every _, group in swept {
+      every entry in group {
+        any Model.sweep(_, asked, _, _) returned answer {
+          identical(asked, entry.grasp)
+            and answer is :ok(sweep)
+            and fits(sweep, asked, layout)
+            and is_right(entry.verdict, layout.cell, sweep)
+        }
+      }
+    }
+
     if skips_twins and verdict_of_twin(swept, grasp, layout) is some(verdict) {
       verdicts.push(verdict)
       continue

@@ -52,8 +52,19 @@ pub fn judge(cell: Cell, sweep: Sweep) -> Verdict {
   :usable(gap else panic("the cell has a part, and fingers that stay in the grid sweep some voxel"))
 }
 
+pub spec fn says_the_same(a: Verdict, b: Verdict) -> Bool {
+  match a {
+    :usable(gap) => b is :usable(other) and gap.squared == other.squared
+    :rejected(contact) => b is :rejected(other) and contact == other
+    :no_grip(miss) => b is :no_grip(other) and miss == other
+    :leaves_grid => b is :leaves_grid
+  }
+}
+
 // Where a usable grasp's narrowest gap lies is no part of its verdict.
 pub fn is_same(a: Verdict, b: Verdict) -> Bool {
+  claim result == says_the_same(a, b)
+
   if a is :usable(one) and b is :usable(other) { one.squared == other.squared } else { a == b }
 }
 
