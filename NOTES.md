@@ -36,7 +36,6 @@
 - A grip point outside the grid is a mistake in the input. One within a billionth of a voxel of the outer face counts as on it, and so as inside.
 - A jaw direction less than 1 degree from the line of the approach is a mistake in the input. One that falls short by under a trillionth of a degree is put down to rounding, and allowed.
 - Whole turns are taken off a roll as it's written, before it's rounded to a float, so `3.6e300` is no roll at all. As in any column, a number too large for a float is refused.
-- With `--repeats`, a mark names the first earlier row that the grasp repeats and that has the same verdict. If there's none, there's no mark. Two usable grasps have the same verdict if their clearances are equal before rounding.
-- A repeat goes unswept only if an earlier row put the fingers in exactly the same places. So it's still swept if its roll only matches by the allowance for rounding, or if it's a half turn away and the finger's blocks don't mirror each other in y.
+- With `--repeats`, two usable grasps have the same verdict if their clearances are equal before rounding, wherever the narrowest gap is.
 - Repeats are found by comparing floats. So that rolls written a trillionth of a degree apart always match, their floats may be up to 1.06 trillionths apart.
 - If the model can't sweep a row, a repeat of that row gets three attempts of its own.

@@ -90,6 +90,24 @@ These are mistakes in the input:
 
 Any other column is ignored. If it has a name, it's named once on standard error, in case it's misspelled.
 
+## Repeats
+A planner that tries every roll gives each grasp twice, the second time with the fingers swapped. The option `--repeats`, before or after the two files, points those out. A row repeats an earlier row when all of these hold:
+- The approach direction, standoff, opening and grip point have the same values. So `20` matches `20.0`, and a blank grip point matches `0,0,0`, but an approach of `0,0,-2` doesn't match `0,0,-1`.
+- Neither has a jaw direction, or the two have the same values, or one is the other negated.
+- The rolls are equal, or differ by a whole number of half turns, to within a trillionth of a degree. A blank roll is 0.
+
+In any of the lists, a repeat's line ends by naming the first row that it repeats and that has the same verdict. It keeps its own rank, since the wrist may reach one and not the other.
+
+```text
+Usable, by clearance:
+  1. left-90: 3.00 mm
+  2. left-270: 3.00 mm (same as left-90)
+```
+
+A repeat isn't swept if an earlier row put the fingers in exactly the same places. Two kinds might not, so they're swept, and have no mark unless an earlier row that they repeat has the same verdict:
+- One that's a half turn away, by its roll or its jaw direction, if the finger is lopsided. A lug on one side may then hit what it missed before. A finger counts as lopsided unless each of its blocks is centered on a y of 0, or has a mirror image in y among the others.
+- One whose roll only matches by the allowance for rounding, as 270.1 matches 90.1.
+
 ## The cell
 This is a text file, like [testdata/cell.txt](testdata/cell.txt), in which `#` starts a comment. Voxels are counted from 0. A block is one voxel, `X Y Z`, or two opposite corners, `X Y Z  X Y Z`.
 
@@ -111,10 +129,11 @@ These hold for any cell and sweeps that the model returns, in a run that doesn't
 - A usable grasp's clearance, in voxels, is exactly the narrowest gap.
 - The ranking has every usable grasp once, and no others, by decreasing clearance. Ties keep their input order.
 - If the grasps file is accepted, each row is one grasp, with the grip point, jaw direction and roll that are in that row's own cells, read as floats. A group that's blank or missing has its default, and no group is half given. A roll of a whole turn or more is only proved to be a number.
-- However the model crashes, either there are no verdicts, or every grasp has the right verdict for a sweep that the model returned when it was given that grasp, with its pose. That sweep passed the checks below, against the bounds and the voxel's length of the cell that it's judged in.
+- However the model crashes, either there are no verdicts, or every grasp has the right verdict for a sweep that the model returned when it was given that grasp, with its pose. With `--repeats`, it may be the sweep of a twin, which has the same approach, standoff, opening and grip point, and the same jaw direction or its negation. That sweep passed the checks below, against the bounds and the voxel's length of the cell that it's judged in.
+- With `--repeats`, a grasp is marked exactly when it repeats an earlier one that has the same verdict, and the mark is the first such grasp. The two have the same numbers, apart from the roll and a negated jaw direction. Whether their rolls match is only tested. Without the option, no grasp is marked.
 - At most one report is printed, and it's made from those verdicts, for all the grasps that were read. Apart from `--help`, the exit code is 0 only if all of it was written.
 
-**Where the proofs stop.** They take the model's word for the cell, for the voxels in each step and their order, for which finger sweeps each voxel of the last step, and for whether the fingers leave the grid. So they don't show that the model puts the fingers at the pose that it's given, that the last step is really the closing, or that the voxel's length is the one in the file. They don't cover the report's text, not even that it lists the ranking in its proved order, and they don't show that there's ever a report.
+**Where the proofs stop.** They take the model's word for the cell, for the voxels in each step and their order, for which finger sweeps each voxel of the last step, for whether the fingers leave the grid, and for whether the finger is lopsided. So they don't show that the model puts the fingers at the pose that it's given, that the last step is really the closing, or that the voxel's length is the one in the file. They don't cover the report's text, not even that it lists the ranking in its proved order or shows the proved marks, and they don't show that there's ever a report.
 
 **Checked on every answer from the model.** An answer that fails is treated as a crash.
 - The cell has a part, its voxels and its target are inside the grid's bounds, and a voxel's length is finite and above 0.
@@ -127,6 +146,7 @@ These hold for any cell and sweeps that the model returns, in a run that doesn't
 - Which voxels each finger sweeps as it closes, in the same two ways. So it's only tested that sliding along the part doesn't count, and that a resting pad does.
 - Where a grip point, a jaw direction and a roll put the fingers, in the same two ways, and taking the whole turns off a roll.
 - That the same pose gets the same sweep, whether it's written by a grip point or by moving the target, and by a roll or by a jaw direction.
+- Which rolls make a repeat or a twin, and that a twin's sweep gives the verdict that a grasp's own would. So it's only tested that `--repeats` changes no verdict or rank. That's compared with the exact model and with a run without the option, for both symmetric and lopsided fingers.
 - Which grip points are outside the grid, and which jaw directions are too near the approach. It's proved that every grip point passes its check before any grasp is judged.
 - Refusing a header with part of a group, naming the ignored columns, and the words of each message.
 - Reading the cell and the other columns, converting to millimeters, and writing the report. The built command's whole report is compared with the exact model's too. That each grasp is listed exactly once, under its verdict's heading, is also tested on generated verdicts.
