@@ -1,5 +1,4 @@
 // Finds the grasps that repeat an earlier one.
-import arrays
 import ./grasps { Grasp }
 import ./pose { Vector }
 import ./verdicts { Verdict, is_same, says_the_same }
@@ -41,25 +40,19 @@ fn are_alike_but_for_roll(a: Grasp, b: Grasp) -> Bool {
 }
 
 // Grasps that are alike but for their rolls are in one group, so a search needn't look in others.
-pub type Group = [u64; 11]
+pub type Group = List<u64>
+
+fn magnitude(number: F64) -> u64 { number.abs().bits() }
+
+fn magnitudes(x: F64, y: F64, z: F64) -> List<u64> { [magnitude(x), magnitude(y), magnitude(z)] }
 
 pub fn group_of(grasp: Grasp) -> Group {
   point = grasp.pose.grip_point
   jaw = grasp.pose.jaw else Vector { x: 0.0, y: 0.0, z: 0.0 }
-  numbers = [
-    grasp.dx,
-    grasp.dy,
-    grasp.dz,
-    grasp.standoff,
-    grasp.opening,
-    point.x,
-    point.y,
-    point.z,
-    jaw.x,
-    jaw.y,
-    jaw.z,
-  ]
-  arrays.map(numbers, number => number.abs().bits())
+  magnitudes(grasp.dx, grasp.dy, grasp.dz)
+    + [magnitude(grasp.standoff), magnitude(grasp.opening)]
+    + magnitudes(point.x, point.y, point.z)
+    + magnitudes(jaw.x, jaw.y, jaw.z)
 }
 
 fn is_repeat(grasp: Grasp, earlier: Grasp) -> Bool {
