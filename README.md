@@ -126,11 +126,13 @@ These hold for any cell and sweeps that the model returns, in a run that doesn't
 - A rejection has the first step with a contact, and the first such voxel in the model's list for that step.
 - One that isn't rejected is set aside as unchecked exactly when the model says that it leaves the grid.
 - Any other grasp is usable exactly when each finger sweeps a voxel of the part in the last step. If not, it has no grip, and its verdict is right about whether one finger missed or both.
-- A usable grasp's clearance, in voxels, is exactly the narrowest gap.
+- A usable grasp's clearance, in voxels, is exactly the narrowest gap between a swept voxel and one that it mustn't meet.
 - The ranking has every usable grasp once, and no others, by decreasing clearance. Ties keep their input order.
 - If the grasps file is accepted, each row is one grasp, with the grip point, jaw direction and roll that are in that row's own cells, read as floats. A group that's blank or missing has its default, and no group is half given. A roll of a whole turn or more is only proved to be a number.
-- However the model crashes, either there are no verdicts, or every grasp has the right verdict for a sweep that the model returned when it was given that grasp, with its pose. With `--repeats`, it may be the sweep of a twin, which has the same approach, standoff, opening and grip point, and the same jaw direction or its negation. That sweep passed the checks below, against the bounds and the voxel's length of the cell that it's judged in.
-- With `--repeats`, a grasp is marked exactly when it repeats an earlier one that has the same verdict, and the mark is the first such grasp. The two have the same numbers, apart from the roll and a negated jaw direction. Whether their rolls match is only tested. Without the option, no grasp is marked.
+- However the model crashes, either there are no verdicts, or every grasp has the right verdict for the sweep that the model returned for it, with its pose. That sweep passed the checks below.
+- With `--repeats`, a grasp may be judged by another row's sweep instead. That row has the same numbers, apart from the roll and a negated jaw direction. It's only tested that this gives the same verdict as the grasp's own sweep.
+- A mark always names an earlier row with the same verdict and the same numbers, apart from the roll and a negated jaw direction. Of the rows that the command takes it to repeat, that's the first with its verdict. It's only tested that their rolls match, and that every repeat is recognized.
+- Without `--repeats`, no grasp is marked.
 - At most one report is printed, and it's made from those verdicts, for all the grasps that were read. Apart from `--help`, the exit code is 0 only if all of it was written.
 
 **Where the proofs stop.** They take the model's word for the cell, for the voxels in each step and their order, for which finger sweeps each voxel of the last step, for whether the fingers leave the grid, and for whether the finger is lopsided. So they don't show that the model puts the fingers at the pose that it's given, that the last step is really the closing, or that the voxel's length is the one in the file. They don't cover the report's text, not even that it lists the ranking in its proved order or shows the proved marks, and they don't show that there's ever a report.
@@ -146,7 +148,7 @@ These hold for any cell and sweeps that the model returns, in a run that doesn't
 - Which voxels each finger sweeps as it closes, in the same two ways. So it's only tested that sliding along the part doesn't count, and that a resting pad does.
 - Where a grip point, a jaw direction and a roll put the fingers, in the same two ways, and taking the whole turns off a roll.
 - That the same pose gets the same sweep, whether it's written by a grip point or by moving the target, and by a roll or by a jaw direction.
-- Which rolls make a repeat or a twin, and that a twin's sweep gives the verdict that a grasp's own would. So it's only tested that `--repeats` changes no verdict or rank. That's compared with the exact model and with a run without the option, for both symmetric and lopsided fingers.
+- That `--repeats` marks the right rows, and changes no verdict or rank. Its report is compared with the exact model's and with a run without the option, for both symmetric and lopsided fingers.
 - Which grip points are outside the grid, and which jaw directions are too near the approach. It's proved that every grip point passes its check before any grasp is judged.
 - Refusing a header with part of a group, naming the ignored columns, and the words of each message.
 - Reading the cell and the other columns, converting to millimeters, and writing the report. The built command's whole report is compared with the exact model's too. That each grasp is listed exactly once, under its verdict's heading, is also tested on generated verdicts.
