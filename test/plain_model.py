@@ -1,7 +1,7 @@
 """A slow, exact model of what README.md and NOTES.md describe, and random cases to try it on.
 
 It shares no code or method with model/, and has to stay that way. Its arithmetic is in fractions,
-so it needs no tolerance.
+so it allows nothing for its own rounding.
 """
 
 import itertools
@@ -10,6 +10,9 @@ from collections import namedtuple
 from fractions import Fraction
 
 HALF = Fraction(1, 2)
+
+# A finger has to get further than this inside a voxel to sweep it, or outside the grid to leave it.
+ALLOWANCE = Fraction(1, 10_000)
 
 # A block is a (low, high) pair for each axis. A grasp's lengths are in voxels, and its roll is a
 # (cosine, sine) pair. What its row leaves blank is None.
@@ -101,37 +104,62 @@ def sweep(cell, grasp):
 
     def swept(side, last_pad, to_go):
         """Yields each voxel that a block sweeps, with the block's inner x and their overlap."""
-        for x, y, z in cell.finger:
-            overlaps = _voxels_in_box(origin, axes_of(grasp, side), [
-                (x[0] + last_pad, x[1] + 1 + half),
-                (y[0] - HALF, y[1] + HALF),
-                (z[0] - HALF + min(to_go), z[1] + HALF + max(to_go)),
-            ])
-            yield from ((voxel, x[0], overlap) for voxel, overlap in overlaps.items())
+        for box in boxes_of(cell, (last_pad, half), to_go):
+            overlaps = _voxels_in_box(origin, axes_of(grasp, side), box)
+            yield from ((voxel, box[0][0] - last_pad, overlap) for voxel, overlap in overlaps.items())
+
+    def leaves_grid(side, last_pad):
+        boxes = boxes_of(cell, (half, half), [grasp.standoff, 0]) + boxes_of(cell, (last_pad, half), [0])
+        return any(
+            not -HALF - ALLOWANCE <= part <= size - HALF + ALLOWANCE
+            for box in boxes
+            for corner in corners_of(origin, axes_of(grasp, side), box)
+            for part, size in zip(corner, cell.size)
+        )
 
     steps = [
         sorted({voxel for side in (1, -1) for voxel, _, _ in swept(side, half, to_go)})
         for to_go in [[grasp.standoff], *_moves(grasp.standoff)]
     ]
 
-    # A finger reaches each voxel after some travel, and goes no further than the part's first.
-    part, first_move, closings = voxels_of(cell.part), {}, []
+    # A finger reaches each voxel after some travel, and goes only a little past the part's first.
+    part, first_move, closings, has_left = voxels_of(cell.part), {}, [], False
     for side in (1, -1):
         outward = axes_of(grasp, side)[0]
         travels = [
             (max(inner_x + half - _highest(outward, overlap), 0), voxel)
             for voxel, inner_x, overlap in swept(side, 0, [0])
         ]
-        stop = min((travel for travel, voxel in travels if voxel in part), default=half)
+        stop = min((travel for travel, voxel in travels if voxel in part), default=half) + ALLOWANCE
         for travel, voxel in travels:
-            if travel <= stop:
+            if travel < stop:
                 first_move[voxel] = min(math.floor(travel), first_move.get(voxel, math.inf))
-        closings.append({voxel for travel, voxel in travels if travel <= stop})
+        closings.append({voxel for travel, voxel in travels if travel < stop})
+        has_left |= leaves_grid(side, max(half - stop, 0))
     steps.append(sorted(first_move, key=lambda voxel: (first_move[voxel], voxel)))
 
     grid = voxels_of([[(0, side - 1) for side in cell.size]])
     inside = [[voxel for voxel in step if voxel in grid] for step in steps]
-    return inside, [closing & grid for closing in closings], inside != steps
+    return inside, [closing & grid for closing in closings], has_left
+
+
+def boxes_of(cell, pads, to_go):
+    """Returns the extents that each block covers between two places of its pad, and of its tip."""
+    return [
+        [
+            (x[0] + min(pads), x[1] + 1 + max(pads)),
+            (y[0] - HALF, y[1] + HALF),
+            (z[0] - HALF + min(to_go), z[1] + HALF + max(to_go)),
+        ]
+        for x, y, z in cell.finger
+    ]
+
+
+def corners_of(origin, axes, extents):
+    return [
+        [origin[i] + sum(axis[i] * length for axis, length in zip(axes, corner)) for i in range(3)]
+        for corner in itertools.product(*extents)
+    ]
 
 
 def _moves(distance):
@@ -175,9 +203,9 @@ def _length(vector):
 
 
 def _voxels_in_box(origin, axes, extents):
-    """Returns the voxels that have a point strictly inside the box, in or out of the grid.
+    """Returns the voxels that the box gets further inside than the allowance, in or out of the grid.
 
-    Each is mapped to the inequalities that those points solve.
+    Each is mapped to the inequalities that the box's points there solve.
     """
     # Each (a, b, c, d) says that a*x + b*y + c*z < d, measured from the origin.
     faces = []
@@ -186,16 +214,12 @@ def _voxels_in_box(origin, axes, extents):
 
     # For each of the grid's axes, this has the nearby indexes, and the two faces of each one's slab.
     nearby = []
-    for i in range(3):
-        corners = [
-            origin[i] + sum(axis[i] * length for axis, length in zip(axes, corner))
-            for corner in itertools.product(*extents)
-        ]
+    for i, corners in enumerate(zip(*corners_of(origin, axes, extents))):
         up = [int(i == j) for j in range(3)]
         nearby.append({
             index: [
-                _whole([*up, index + HALF - origin[i]]),
-                _whole([-part for part in (*up, index - HALF - origin[i])]),
+                _whole([*up, index + HALF - ALLOWANCE - origin[i]]),
+                _whole([-part for part in (*up, index - HALF + ALLOWANCE - origin[i])]),
             ]
             for index in range(math.floor(min(corners)), math.ceil(max(corners)) + 1)
         })
