@@ -7,7 +7,7 @@
 1. A grasp whose fingers meet anything before the jaws close is rejected.
 2. As the jaws close, the fingers may meet the part, and nothing else.
 3. A rejection names the first step with a contact, and the first voxel in that step.
-4. A grasp's clearance is the real narrowest gap, and is never overstated.
+4. A grasp's clearance is exactly the narrowest gap from a swept voxel, and is never overstated.
 5. Every usable grasp is ranked once, by decreasing clearance, and ties keep their input order.
 6. A crash of the model never changes a verdict, which list a grasp is in, or the ranking.
 7. No verdict rests on a voxel outside the grid.
@@ -18,12 +18,15 @@
 12. The same pose gets the same verdict however it's written: by a grip point or by moving the cell's target, by a roll or by a jaw direction.
 13. A grasp that's marked `(same as NAME)` names an earlier row that it repeats, and that has the very same verdict.
 14. `--repeats` only adds marks. It never changes a verdict or a rank, and without it nothing is marked.
+15. A grasp whose finger gets a thousandth of a voxel's length into something that it mustn't meet is rejected.
 
 ## Other rules
 - If a grasp crashes the model in all three attempts, there's no report, and every such grasp is named. A ranking without it could be a different ranking.
 - Nothing is known about the space outside the grid. A contact inside the grid still rejects a grasp that leaves it, and with no contact, the grasp is listed under `Not checked:`. The grid's edge doesn't count toward clearance.
-- Each finger closes until it meets the part or reaches the middle, and the part doesn't move. It also meets whatever it reaches within a millionth of a voxel of the part, so closing on a fixture that's flush with the part rejects the grasp.
-- A finger sweeps every voxel that it overlaps, however slightly, but not one that it only rests against. So a usable grasp can have a clearance of 0.
+- Each finger closes by itself, until it meets the part or reaches the middle, and the part doesn't move.
+- A finger doesn't sweep a voxel that it only rests against, so a usable grasp can have a clearance of 0.
+- A depth of exactly a ten-thousandth of a voxel is resting, and so is up to 1e-11 of a voxel more, which is put down to rounding.
+- The ten-thousandth doesn't apply to counting steps. A standoff that's more than a billionth of a voxel over a whole number of them has one more step.
 - Within a step, the first voxel is the one with the lowest x, then y, then z. In the closing step, that only decides among those reached in the same voxel's length of travel.
 - A finger never closes past the middle, so one that first touches the part just as it gets there doesn't press into it, and doesn't meet it.
 - A voxel that's both part and fixture counts as fixture.

@@ -22,6 +22,8 @@ Not checked:
 
 Step 0 is the open fingers at the standoff. Each later step moves them one voxel's length, or what's left of the way, and the last step closes the jaws. Clearance is the narrowest gap between a swept voxel and the fixture, or the part before the jaws close. Only the fingers are checked, and not the palm or the arm.
 
+A finger sweeps a voxel only if some point of it gets more than a ten-thousandth of a voxel's length inside all six of that voxel's faces. Anything less is resting against it, so the noise in a planner's 32-bit numbers isn't taken for a touch. That goes for contacts, grips and clearance, and a finger may be as far past the grid's edge without leaving it. Any deeper catch of the part counts as a grip, however shallow. A closing finger goes on for another ten-thousandth after it first sweeps the part, but never past the middle, so a fixture that's flush with the part rejects the grasp. No number in a row is rounded.
+
 A grasp is usable only if both fingers meet the part as the jaws close. A finger meets the part if it sweeps one of the part's voxels in that step, and both may meet the same voxel. Sliding along the part's surface doesn't count, but a pad that starts at rest on the part presses into it, and does. A grasp that's rejected or leaves the grid is listed as that, whether or not it would have gripped. Any other that misses has no rank and no clearance. It's listed in input order under `No grip:`, between `Rejected:` and `Not checked:`, with `neither finger meets the part` or `only one finger meets the part`. In [testdata/tube.txt](testdata/tube.txt), for example, an opening of 10 mm from above goes down the bore:
 
 ```text
@@ -144,7 +146,8 @@ These hold for any cell and sweeps that the model returns, in a run that doesn't
 - A sweep has exactly one step for the start, one for each voxel's length of the standoff, and one for the closing. The formula for that count is only tested.
 
 **Only tested.**
-- The model's geometry, by cases worked by hand, and voxel for voxel against a slow, exact model in test/plain_model.py, on random cells and grasps. It ignores an overlap of less than a billionth of a voxel.
+- The model's geometry, by cases worked by hand, and voxel for voxel against a slow, exact model in test/plain_model.py, on random cells and grasps.
+- The limit of a ten-thousandth of a voxel, in the same two ways. Random grasps also show that noise changes nothing in a report, and that a finger a thousandth of a voxel into a wall is rejected.
 - Which voxels each finger sweeps as it closes, in the same two ways. So it's only tested that sliding along the part doesn't count, and that a resting pad does.
 - Where a grip point, a jaw direction and a roll put the fingers, in the same two ways, and taking the whole turns off a roll.
 - That the same pose gets the same sweep, whether it's written by a grip point or by moving the target, and by a roll or by a jaw direction.

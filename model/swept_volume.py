@@ -8,11 +8,16 @@ the voxels, so a slanted approach can't slip past a thin wall.
 import math
 from collections import namedtuple
 
-# A shallower overlap than this is two surfaces that only rest on each other, or rounding.
-TOLERANCE = 1e-9
+# A finger has to get further than this inside all of a voxel's faces to sweep it, or outside the
+# grid to leave it. Any less is resting against it, give or take the noise in a planner's numbers.
+# The second term keeps the model's own arithmetic from deciding a depth of exactly the limit.
+RESTING = 1e-4 + 1e-11
 
-# A finger presses this far into the part, so that it also meets whatever it reaches at that instant.
-PRESS = 1e-6
+# A finger goes on this far after it first sweeps the part, so it also meets what's flush with it.
+PRESS = 1e-4
+
+# In floating point, 2.1 / 0.7 is just over 3, and that isn't a fourth move.
+ROUNDING = 1e-9
 
 # An approach within this many radians of vertical has its jaws along x. A direction that comes from
 # an angle is seldom exactly vertical, and its rounding mustn't choose which way the jaws close.
@@ -74,7 +79,7 @@ def _close(fingers, half_opening):
 
 def _moves_to_zero(start):
     """Divides the way from `start` to 0 into moves of one voxel. Each is (to, from)."""
-    return [(max(start - n - 1, 0), start - n) for n in range(math.ceil(start - TOLERANCE))]
+    return [(max(start - n - 1, 0), start - n) for n in range(math.ceil(start - ROUNDING))]
 
 
 def _gripper_axes(direction, jaw):
@@ -147,20 +152,20 @@ class _Finger:
         ]
 
     def _span(self, line, low, high):
-        """Returns where on a line a voxel's center has to be, for it to overlap the box there."""
+        """Returns where on a line a voxel's center has to be, for the box to sweep it there."""
         start = end = _dot(line, self.grip_point)
         for axis, near, far in zip(self.axes, low, high):
             slope = _dot(line, axis)
             start += min(slope * near, slope * far)
             end += max(slope * near, slope * far)
-        margin = sum(map(abs, line)) / 2 - TOLERANCE
+        margin = sum(map(abs, line)) * (0.5 - RESTING)
         return start - margin, end + margin
 
     def _spans(self, low, high):
         return [(line, *self._span(line, low, high)) for line in self.lines]
 
     def _ranges(self, low, high):
-        """Returns the first and last x, y and z that a box overlaps, in or out of the grid."""
+        """Returns the first and last x, y and z that a box sweeps, in or out of the grid."""
         spans = (self._span(axis, low, high) for axis in GRID_AXES)
         return [(math.ceil(start), math.floor(end)) for start, end in spans]
 

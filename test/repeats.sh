@@ -171,8 +171,8 @@ echo 'sweepcheck: grasps.csv: name: an earlier grasp has it too, on line 3' | di
 # The pads all but scrape the bar, so less than a trillionth of a degree makes them meet it.
 cat > grasps.csv <<'END'
 name,dx,dy,dz,standoff,opening,x,y,z,roll
-square,0,0,-1,6,4.999999998000025,-8,0,0,90
-askew,0,0,-1,6,4.999999998000025,-8,0,0,90.0000000000009
+square,0,0,-1,6,4.999799999980025,-8,0,0,90
+askew,0,0,-1,6,4.999799999980025,-8,0,0,90.0000000000009
 END
 expect_report --repeats cell.txt grasps.csv <<'END'
 Usable, by clearance:

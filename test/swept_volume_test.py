@@ -79,13 +79,28 @@ class ByHand(unittest.TestCase):
         self.assertCountEqual(start, in_row(8, 12) + in_row(5, 6, 14, 15, z=13))
         self.assertCountEqual(closing, start + in_row(9, 11) + in_row(7, 13, z=13))
 
-    def test_the_slightest_overlap_counts_and_resting_against_a_voxel_does_not(self):
-        for opening, xs in [(10, (7, 13)), (10 - 1e-8, (7, 8, 12, 13)), (10 + 1e-8, (6, 7, 13, 14))]:
+    def test_an_overlap_counts_only_past_a_ten_thousandth_of_a_voxel(self):
+        for opening, xs in [
+            (10, (7, 13)), (9.9996, (7, 13)), (10.0004, (7, 13)),
+            (9.9996 - 1e-8, (7, 8, 12, 13)), (10.0004 + 1e-8, (6, 7, 13, 14)),
+        ]:
             self.assertEqual(sweep(grid_with(), DOWN, 0, opening).steps[0], in_row(*xs))
 
     def test_the_slightest_standoff_has_a_step(self):
         steps, _, _ = sweep(grid_with(), DOWN, 1e-8, 10)
-        self.assertEqual(steps[:-1], [[(7, 10, 10), (7, 10, 11), (13, 10, 10), (13, 10, 11)]] * 2)
+        self.assertEqual(steps[:-1], [in_row(7, 13)] * 2)
+
+    def test_a_finger_goes_on_for_a_ten_thousandth_after_it_sweeps_the_part(self):
+        # The pad leans away from the part, so it reaches the voxel above later by the lean.
+        grid = grid_with(part="9 10 10  11 10 10", finger="0 0 0  0 0 1")
+        for lean, is_reached in [(0.99e-4, True), (1.01e-4, False)]:
+            closing = sweep(grid, (-lean, 0, -1), 0, 10, jaw=(1, 0, 0)).closings[0]
+            self.assertEqual((11, 10, 11) in closing, is_reached)
+
+    def test_a_finger_does_not_go_on_past_the_middle(self):
+        for x_mm, is_met in [(1 - 1.9e-4, False), (1 - 2.1e-4, True)]:
+            closing = sweep(grid_with(), DOWN, 0, 10, grip_point_mm=(x_mm, 0, 0)).closings[0]
+            self.assertEqual((10, 10, 10) in closing, is_met)
 
     def test_a_huge_standoff_starts_outside_the_grid_even_for_the_longest_finger(self):
         grid = Grid("voxel 2\ngrid 3 1 40\ntarget 1 0 0\npart 1 0 0\nfinger 0 0 -40")
@@ -112,13 +127,17 @@ class ByHand(unittest.TestCase):
             self.assertEqual({y for _, y, _ in start}, ys)
 
     def test_a_slight_tilt_is_still_swept(self):
-        # 8 voxels back along this approach, the fingers have moved 8e-7 into the next row.
-        start = sweep(grid_with(), (0, -1e-7, -1), 16, 10).steps[0]
+        # 1,100 voxels back along this approach, the fingers have moved 1.1e-4 into the next row.
+        grid = Grid("voxel 2\ngrid 21 21 1200\ntarget 10 10 10\npart 10 10 10\nfinger 0 0 0")
+        start = sweep(grid, (0, -1e-7, -1), 2200, 10).steps[0]
         self.assertEqual({y for _, y, _ in start}, {10, 11})
 
     def test_a_slight_tilt_raises_one_finger_and_lowers_the_other(self):
-        start = sweep(grid_with(), (1e-7, 0, -1), 0, 32).steps[0]
-        self.assertEqual([(x, z) for x, _, z in start if z != 10], [(1, 9), (2, 9), (18, 11), (19, 11)])
+        grid = Grid("voxel 2\ngrid 2401 21 21\ntarget 1200 10 10\npart 1200 10 10\nfinger 0 0 0")
+        start = sweep(grid, (1e-7, 0, -1), 0, 4400).steps[0]
+        self.assertEqual(
+            [(x, z) for x, _, z in start if z != 10], [(99, 9), (100, 9), (2300, 11), (2301, 11)]
+        )
 
     def test_a_fingers_y_points_up_or_along_y_from_above(self):
         for direction, expected in [
