@@ -85,6 +85,18 @@ test "a misspelled column is named beside the mistake that it causes" {
   ]
 }
 
+test "a column in the wrong case is refused, and isn't called ignored" {
+  (columns, cells, wrong, right) =
+    each(("Roll", "90", "Roll", "roll"), ("X,Y,Z,roll", "-24,0,0,90", "X", "x"))
+
+  Fs.files["grasps.csv"] = concat(["{columns},score,", header, "{cells},1,a,0,0,-1,2,30\n"])
+  expect command() == 4 and Stdout.out == ""
+  expect Log.lines == [
+    "sweepcheck: grasps.csv: ignoring the column score",
+    "sweepcheck: grasps.csv: {wrong}: this column has to be spelled {right}",
+  ]
+}
+
 test "a standoff with too many steps to count is refused" {
   standoff = each("2000001", "1e308")
   Fs.files["grasps.csv"] = concat([header, "a,0,0,-1,2,30\nb,0,0,-1,{standoff},30\n"])
