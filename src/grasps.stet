@@ -55,6 +55,13 @@ spec fn is_row(row: csv.Reader, text: Str, number: Int) -> Bool {
   csv.is_next_row(row.row, after_rows(text, number), ',', false) and has_names_of(row, text)
 }
 
+spec fn is_column(name: Str) -> Bool {
+  name is "name" | "dx" | "dy" | "dz" | "standoff" | "opening"
+    or name is "x" | "y" | "z" | "jx" | "jy" | "jz" | "roll"
+}
+
+spec fn is_miscased(name: Str) -> Bool { is_column(name.lower_ascii()) and not is_column(name) }
+
 fn reader_of(text: Str) -> csv.Reader {
   var reader = csv.named_reader(text, ',')
   reader.rename_columns(name => name.trim())
@@ -75,6 +82,12 @@ pub fn parse(text: Str) -> List<Grasp> {
         is_row(row, text, position + 1) and pose.gives(row, grasp.pose)
       }
     }
+  }
+
+  // No column is passed over just for the case of its letters.
+  claim if succeeds {
+    csv.named_reader(text, ',') returns header
+      and every name in header.names { not is_miscased(name.trim()) }
   }
 
   // No row is left out.

@@ -113,3 +113,39 @@ test pose_refusal {
   "roll", ["90", "90°"]      => "roll: must be a finite number, on line 3"
   "roll", ["infinity"]       => "roll: must be a finite number, on line 2"
 }
+
+const every_column = "name,dx,dy,dz,standoff,opening,x,y,z,jx,jy,jz,roll"
+
+type Position = Int where 0 <= it < 13
+
+test "any column with any capitals is refused, in place of the right one or beside it" (
+  position: Position,
+  capitals: u8,
+  is_beside: Bool,
+) {
+  var names: List<Text> = every_column.split(',').map(name => "{name}")
+  var row = "a,0,0,-1,1,1,0,0,0,1,0,0,0"
+  right = copy names[position]
+  var wrong = ""
+  for at in 0..right.size {
+    letter = right[at..at + 1]
+    wrong.add(if ((capitals >> at) & 1) == 1 { letter.upper_ascii() } else { letter })
+  }
+
+  if wrong == right { wrong = right.upper_ascii() }
+  if is_beside {
+    names.push(wrong)
+    row.add(",0")
+  } else {
+    names[position] = wrong
+  }
+
+  text = "{names.join(" , ")}\n{row}"
+  expect refusal(text) == "{wrong}: this column has to be spelled {right}"
+  expect ignored_columns(text).is_empty()
+}
+
+test "the first column in the wrong case is named, and a longer name is only ignored" {
+  expect pose_refusal("Rolls,ROLL,X", []) == "ROLL: this column has to be spelled roll"
+  expect pose_refusal("Rolls,Score,score", ["1,2,3"]) == "accepted"
+}
