@@ -35,7 +35,7 @@
 - The cell has to be a file and not a pipe. Its path has to be UTF-8, and can't be one such as /dev/stdin. If it has changed when the model reloads it, there's no report, and the exit code is 3.
 - A cell is refused if its diagonal is too long for a float, in hundredths of a millimeter.
 - A grasps file with no grasps is refused, and so is one in which two columns have the same name, even if they'd be ignored.
-- A column's name has to match in case, so `Roll` is ignored. Each ignored column that has a name is named once on standard error, even if the run then fails.
+- Each ignored column that has a name is named once on standard error, even if the run then fails. A column that's refused for its case isn't called ignored, and only A to Z count as capitals.
 - A grip point outside the grid is a mistake in the input. One within a billionth of a voxel of the outer face counts as on it, and so as inside.
 - A jaw direction less than 1 degree from the line of the approach is a mistake in the input. One that falls short by under a trillionth of a degree is put down to rounding, and allowed.
 - Whole turns are taken off a roll as it's written, before it's rounded to a float, so `3.6e300` is no roll at all. As in any column, a number too large for a float is refused.

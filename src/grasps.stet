@@ -24,14 +24,16 @@ pub data Grasp {
 Grasp is csv.Csv { skip pose }
 
 pub type Invalid =
+  | wrong_case(column: Text, spelling: Text)
   | no_grasps
   | no_direction(line: Size)
   | no_jaw_direction(line: Size)
   | repeated_name(line: Size)
 
 pub Invalid is Shown {
-  fn text(self) -> LogLine {
+  fn text(self) -> Text {
     match self {
+      :wrong_case(column, spelling) => "{column}: this column has to be spelled {spelling}"
       :no_grasps => "there are no grasps"
       :no_direction(line) => "dx, dy and dz can't all be 0, on line {line}"
       :no_jaw_direction(line) => "jx, jy and jz can't all be 0, or be less than 1 degree from the line of the approach, on line {line}"
@@ -68,10 +70,22 @@ fn reader_of(text: Str) -> csv.Reader {
   reader
 }
 
-// Returns the names in the header that `parse` has no use for.
+// These are all in lowercase.
+const columns: List<Text> = csv.column_names<Grasp>() + pose.columns()
+
+// Returns the names in the header that `parse` has no use for, and doesn't refuse.
 pub fn ignored_columns(text: Str) -> List<Text> {
-  known = csv.column_names<Grasp>() + pose.columns()
-  reader_of(text).names.filter(name => not name.is_empty() and not known.has(name))
+  reader_of(text).names.filter(name => not name.is_empty() and not columns.has(name.lower_ascii()))
+}
+
+// If a column such as Roll were ignored, every grasp would be judged at the wrong pose.
+fn check_case(names: [Text]) {
+  claim succeeds == every name in names { not is_miscased(name) }
+
+  for name in names {
+    spelling = name.lower_ascii()
+    if columns.has(spelling) and not columns.has(name) { fail Invalid.wrong_case(name, spelling) }
+  }
 }
 
 pub fn parse(text: Str) -> List<Grasp> {
@@ -97,6 +111,7 @@ pub fn parse(text: Str) -> List<Grasp> {
 
   var grasps = List<Grasp>(), names = Set<Text>()
   var reader = reader_of(text)
+  check_case(reader.names)
   pose.check_header(reader.names)
   while reader.next() {
     invariant reader.separator_byte() == ','

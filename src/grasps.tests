@@ -16,7 +16,7 @@ test "grasps are read in order, with columns found by name" {
 test ignored_columns {
   ""     => []
   header => []
-  " score ,name,,dx,dy,dz, ,Opening,standoff" => ["score", "Opening"]
+  " score ,name,,dx,dy,dz, ,Openings,standoff" => ["score", "Openings"]
 }
 
 test refusal {
@@ -94,7 +94,7 @@ test "whole turns change nothing in a roll" (turns: u32, rest: Thousandths) {
 }
 
 test "a pose's columns aren't ignored" {
-  expect ignored_columns(file_with("x,y,z,jx,jy,jz,roll,Roll", [])) == ["Roll"]
+  expect ignored_columns(file_with("x,y,z,jx,jy,jz,roll,rol", [])) == ["rol"]
 }
 
 test pose_refusal {
