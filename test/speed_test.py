@@ -1,0 +1,77 @@
+#!/usr/bin/env python3
+"""Times the built program, $PROGRAM, on pairs of inputs that should take about as long."""
+
+import os
+import subprocess
+import tempfile
+import time
+import unittest
+from concurrent.futures import ThreadPoolExecutor
+from pathlib import Path
+
+HEADER = "name,dx,dy,dz,standoff,opening,roll\n"
+
+
+def timed_report(cell, rows):
+    with tempfile.TemporaryDirectory(dir=".") as folder:
+        Path(folder, "cell.txt").write_text(cell)
+        Path(folder, "grasps.csv").write_text(HEADER + "\n".join(rows))
+        command = [os.environ["PROGRAM"], "cell.txt", "grasps.csv"]
+        start = time.monotonic()
+        result = subprocess.run(command, cwd=folder, stdout=subprocess.PIPE, text=True, check=True)
+        return time.monotonic() - start, result.stdout
+
+
+class Timed(unittest.TestCase):
+    def compare(self, case, baseline):
+        """Checks that a (cell, rows) pair isn't much slower than another, and returns both reports."""
+        # They run side by side, so a busy machine slows them alike.
+        with ThreadPoolExecutor() as pool:
+            (seconds, report), (baseline_seconds, other) = pool.map(timed_report, *zip(case, baseline))
+        self.assertLess(seconds, 3 * baseline_seconds, case[1])
+        return report, other
+
+
+class Clearance(Timed):
+    def test_a_roomy_grasp_in_an_enclosure_is_about_as_quick_as_a_rejected_one(self):
+        cell = """
+            voxel 1
+            grid 401 401 400
+            target 200 200 180
+            part 170 170 10  230 230 199
+            fixture 0 0 0  400 400 9
+            fixture 0 0 0  4 400 399
+            fixture 0 396 0  400 400 399
+            finger 0 -10 -5  9 10 54
+        """
+        usable, rejected = self.compare((cell, ["a,0,0,-1,50,140,"]), (cell, ["a,0,0,-1,50,50,"]))
+        self.assertEqual(usable, "Usable, by clearance:\n  1. a: 39.00 mm\n")
+        self.assertIn("a: meets the part", rejected)
+
+    def test_rolled_grasps_in_the_enclosure(self):
+        cell = """
+            voxel 2
+            grid 201 201 200
+            target 100 100 90
+            part 85 85 5  115 115 99
+            fixture 0 0 0  200 200 4
+            fixture 0 0 0  2 200 199
+            fixture 0 198 0  200 200 199
+            finger 0 -5 -2  4 5 27
+        """
+        wide, narrow = (
+            [f"r{roll},0,0,-1,50,{opening},{roll}" for roll in (0, 10, 20, 45, 90, 180)] for opening in (140, 50)
+        )
+        usable, _ = self.compare((cell, wide), (cell, narrow))
+        self.assertEqual(usable.splitlines(), [
+            "Usable, by clearance:",
+            "  1. r0: 38.00 mm",
+            "  2. r90: 38.00 mm",
+            "  3. r180: 38.00 mm",
+            "  4. r10: 36.00 mm",
+            "  5. r20: 30.00 mm",
+            "  6. r45: 24.08 mm",
+        ])
+
+
+unittest.main()
