@@ -1,7 +1,9 @@
 #!/usr/bin/env python3
 """Times the built program, $PROGRAM, on pairs of inputs that should take about as long."""
 
+import math
 import os
+import random
 import subprocess
 import tempfile
 import time
@@ -72,6 +74,40 @@ class Clearance(Timed):
             "  5. r20: 30.00 mm",
             "  6. r45: 24.08 mm",
         ])
+
+    def test_measuring_clearance_is_a_small_share_of_the_work_in_any_cell(self):
+        rng = random.Random(11)
+        for shape in ["ball", "diamond"] * 2:
+            # The part is round, or has slanted faces, so that few of its rows are alike.
+            part = []
+            for y in range(-20, 21):
+                for z in range(-20, 21):
+                    left = 400 - y * y - z * z if shape == "ball" else 20 - abs(y) - abs(z)
+                    if left >= 0:
+                        x = math.isqrt(left) if shape == "ball" else left
+                        part.append(f"{100 - x} {100 + y} {100 + z}  {100 + x} {100 + y} {100 + z}")
+
+            # There are walls on most sides, and bars along the one at the highest x.
+            walls = [
+                "0 0 0  2 200 200", "0 0 0  200 2 200", "0 0 0  200 200 2",
+                "0 198 0  200 200 200", "0 0 198  200 200 200",
+            ]
+            bars = [f"{x} {y} 0  {x} {y} 200" for x in (194, 196, 198, 200) for y in range(rng.randrange(2), 201, 2)]
+            cell = "voxel 1\ngrid 201 201 201\ntarget 100 100 100\nfinger 0 -5 -2  4 5 27\n"
+            cell += "".join(f"part {block}\n" for block in part)
+            cell += "".join(f"fixture {block}\n" for block in rng.sample(walls, 4) + bars)
+
+            rows = []
+            for n in range(4):
+                direction = [rng.choice([0, 1, -1, rng.uniform(-1, 1)]) for _ in range(3)]
+                direction[rng.randrange(3)] = rng.choice([1, -1])
+                roll = rng.choice([0, 45, 90, rng.uniform(0, 360)])
+                rows.append(",".join(map(str, [n, *direction, 25, rng.randint(100, 120), roll])))
+
+            # If the part is fixture too, the sweeps are the same, but there's no clearance to measure.
+            blocked = cell + "".join(f"fixture {block}\n" for block in part)
+            usable, rejected = self.compare((cell, rows), (blocked, rows))
+            self.assertEqual((usable.count(" mm"), rejected.count("(closing)")), (4, 4))
 
 
 unittest.main()
