@@ -66,9 +66,10 @@ def _close(fingers, half_opening):
     stops = [finger.stop(half_opening) for finger in fingers]
     reached = {}  # Its keys keep their order.
     closings = [set() for _ in fingers]
-    for end, start in _moves_to_zero(half_opening) or [(0, 0)]:
+    for move, (end, start) in enumerate(_moves_to_zero(half_opening) or [(0, 0)]):
+        # After the first move, only the inner faces reach anything new.
         swept = [
-            finger.sweep((max(end, stop), start), (0, 0)) if stop <= start else set()
+            finger.sweep((max(end, stop), start), (0, 0), only_faces=move > 0) if stop <= start else set()
             for finger, stop in zip(fingers, stops)
         ]
         reached.update(dict.fromkeys(sorted(set().union(*swept))))
@@ -120,10 +121,10 @@ class _Finger:
         edges = [_cross(axis, other) for axis in axes for other in GRID_AXES]
         self.lines = {_unit(line) for line in [*GRID_AXES, *axes, *edges] if any(line)}
 
-    def sweep(self, offsets, distances):
+    def sweep(self, offsets, distances, only_faces=False):
         """Returns the voxels swept between two offsets of the pad, and two distances to go."""
         voxels = set()
-        for box in self._boxes(offsets, distances):
+        for box in self._boxes(offsets, distances, only_faces):
             ranges = self._ranges(*box)
             self.has_left_grid |= any(
                 first < 0 or last >= size for (first, last), size in zip(ranges, self.grid.size)
@@ -141,12 +142,12 @@ class _Finger:
                     contact = max(contact, _depth(voxel, self.axes[0], spans))
         return max(min(contact, half_opening) - PRESS, 0)
 
-    def _boxes(self, offsets, distances):
-        """Returns the two corners of what each block sweeps, along the finger's own axes."""
+    def _boxes(self, offsets, distances, only_faces=False):
+        """Returns the two corners of what each block or its inner face sweeps, along the finger's own axes."""
         return [
             (
                 (low[0] + offsets[0], low[1] - 0.5, low[2] - 0.5 + distances[0]),
-                (high[0] + 1 + offsets[1], high[1] + 0.5, high[2] + 0.5 + distances[1]),
+                ((low[0] if only_faces else high[0] + 1) + offsets[1], high[1] + 0.5, high[2] + 0.5 + distances[1]),
             )
             for low, high in self.grid.finger
         ]
