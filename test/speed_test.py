@@ -1,6 +1,7 @@
 #!/usr/bin/env python3
 """Times the built program, $PROGRAM, on pairs of inputs that should take about as long."""
 
+import itertools
 import math
 import os
 import random
@@ -108,6 +109,31 @@ class Clearance(Timed):
             blocked = cell + "".join(f"fixture {block}\n" for block in part)
             usable, rejected = self.compare((cell, rows), (blocked, rows))
             self.assertEqual((usable.count(" mm"), rejected.count("(closing)")), (4, 4))
+
+
+class Fingers(Timed):
+    def test_a_finger_listed_voxel_by_voxel_is_about_as_quick_as_one_block(self):
+        cell = """
+            voxel 1
+            grid 161 161 120
+            target 80 80 40
+            part 68 72 30  91 87 49
+            fixture 0 0 0  160 160 3
+            fixture 70 74 4  89 85 29
+            fixture 76 88 4  85 93 39
+            fixture 112 76 4  119 85 53
+        """
+        voxels = itertools.product(range(4), range(-5, 5), range(-2, 28))
+        listed = cell + "".join(f"finger {x} {y} {z}\n" for x, y, z in voxels)
+        rows = [f"r{roll},0,0,-1,40,40,{roll}" for roll in (10, 40, 60)]
+        for report in self.compare((listed, rows), (cell + "finger 0 -5 -2  3 4 27", rows)):
+            self.assertEqual(report.splitlines(), [
+                "Usable, by clearance:",
+                "  1. r10: 6.00 mm",
+                "  2. r40: 3.00 mm",
+                "Rejected:",
+                "  r60: meets the fixture at step 41 (closing), voxel (76, 92, 38)",
+            ])
 
 
 unittest.main()
