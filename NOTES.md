@@ -19,6 +19,7 @@
 13. A grasp that's marked `(same as NAME)` names an earlier row that it repeats, and that has the very same verdict.
 14. `--repeats` only adds marks. It never changes a verdict or a rank, and without it nothing is marked.
 15. A grasp whose finger gets a thousandth of a voxel's length into something that it mustn't meet is rejected.
+16. The same finger gets the same report, however it's divided into blocks.
 
 ## Other rules
 - If a grasp crashes the model in all three attempts, there's no report, and every such grasp is named. A ranking without it could be a different ranking.

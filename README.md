@@ -108,7 +108,7 @@ Usable, by clearance:
 ```
 
 A repeat isn't swept if an earlier row put the fingers in exactly the same places. Two kinds might not, so they're swept, and have no mark unless an earlier row that they repeat has the same verdict:
-- One that's a half turn away, by its roll or its jaw direction, if the finger is lopsided. A lug on one side may then hit what it missed before. A finger counts as lopsided unless each of its blocks is centered on a y of 0, or has a mirror image in y among the others.
+- One that's a half turn away, by its roll or its jaw direction, if the finger is lopsided. A lug on one side may then hit what it missed before. A finger counts as lopsided unless its shape is its own mirror image about a y of 0.
 - One whose roll only matches by the allowance for rounding, as 270.1 matches 90.1.
 
 ## The cell
@@ -121,7 +121,7 @@ This is a text file, like [testdata/cell.txt](testdata/cell.txt), in which `#` s
 | `target X Y Z` | The voxel that grip points are measured from. An approach with no grip point ends at its center |
 | `part BLOCK` | Voxels of the target part. Give one or more |
 | `fixture BLOCK` | Any other occupied voxels. Give any number |
-| `finger BLOCK` | Voxels of one finger, which the other mirrors. Give one or more. Here x counts outward from the pad, y across it, and z back toward the wrist. With no jaw direction or roll, y points upward, or for a vertical approach, along the grid's y from above and against it from below. The row with y and z of 0 ends up in line with the grip point |
+| `finger BLOCK` | Voxels of one finger, which the other mirrors. Give one or more. Only their shape matters, so listing it voxel by voxel changes neither the report nor the time to sweep it. Here x counts outward from the pad, y across it, and z back toward the wrist. With no jaw direction or roll, y points upward, or for a vertical approach, along the grid's y from above and against it from below. The row with y and z of 0 ends up in line with the grip point |
 
 ## What's proved
 These hold for any cell and sweeps that the model returns, in a run that doesn't panic.
@@ -150,6 +150,8 @@ These hold for any cell and sweeps that the model returns, in a run that doesn't
 **Only tested.**
 - The model's geometry, by cases worked by hand, and voxel for voxel against a slow, exact model in test/plain_model.py, on random cells and grasps.
 - The limit of a ten-thousandth of a voxel, in the same two ways. Random grasps also show that noise changes nothing in a report, and that a finger a thousandth of a voxel into a wall is rejected.
+- That a finger is swept in the same way however it's divided into blocks, on random fingers.
+- That a usable grasp takes about as long as a rejected one, even among walls.
 - Which voxels each finger sweeps as it closes, in the same two ways. So it's only tested that sliding along the part doesn't count, and that a resting pad does.
 - Where a grip point, a jaw direction and a roll put the fingers, in the same two ways, and taking the whole turns off a roll.
 - That the same pose gets the same sweep, whether it's written by a grip point or by moving the target, and by a roll or by a jaw direction.

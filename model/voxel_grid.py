@@ -2,6 +2,7 @@
 
 import math
 import re
+from bisect import bisect_left
 from collections import namedtuple
 
 # The voxels from one corner to the other, inclusive. Each corner is (x, y, z).
@@ -53,7 +54,7 @@ class Grid:
         if math.isinf(self.diagonal * self.voxel_mm * 100):
             raise FormatError("the grid is too long to measure in millimeters")
         self.target = _read_one(lines, "target", self._target)
-        self.finger = _read_some(lines, "finger", self._finger_block)
+        self.finger = _joined(_read_some(lines, "finger", self._finger_block))
         try:
             self.part = Solid(self.size, _read_some(lines, "part", self._cell_block))
             self.fixture = Solid(self.size, _read_all(lines, "fixture", self._cell_block))
@@ -61,7 +62,7 @@ class Grid:
             raise FormatError("the grid doesn't fit in memory") from None
 
     def has_symmetric_finger(self):
-        """Says whether the finger has each block's mirror image in y, so a half turn only swaps the two."""
+        """Says whether the finger is its own mirror image in y, so a half turn only swaps the two."""
         mirrored = {
             Block((low[0], -high[1], low[2]), (high[0], -low[1], high[2])) for low, high in self.finger
         }
@@ -89,6 +90,37 @@ class Grid:
         if any(abs(index) > self.diagonal for index in block.low + block.high):
             raise FormatError("can't fit in the grid")
         return block
+
+
+def _joined(blocks):
+    """Returns the blocks' voxels as large blocks that don't overlap, and depend only on the shape.
+
+    A finger is long in z, so it's cut across that first. Each block is a whole run of voxels in y, so
+    a shape that's symmetric in y has symmetric blocks.
+    """
+    boxes = {tuple((low[axis], high[axis]) for axis in (2, 0, 1)) for low, high in blocks}
+    return sorted(Block(*zip(x, y, z)) for z, x, y in _joined_boxes(boxes))
+
+
+def _joined_boxes(boxes):
+    """Joins boxes that have a (first, last) pair for each axis, however many axes that is."""
+    if boxes <= {()}:
+        return boxes
+
+    # The cross-section can only change where a box begins or ends on the first axis.
+    cuts = sorted({cut for (first, last), *_ in boxes for cut in (first, last + 1)})
+    sections = [set() for _ in cuts]
+    for (first, last), *rest in boxes:
+        for section in sections[bisect_left(cuts, first) : bisect_left(cuts, last + 1)]:
+            section.add(tuple(rest))
+
+    # Each piece of a cross-section goes on for as long as the next ones have it too.
+    joined, starts = set(), {}
+    for cut, section in zip(cuts, sections):
+        pieces = _joined_boxes(section)
+        joined.update(((start, cut - 1), *piece) for piece, start in starts.items() if piece not in pieces)
+        starts = {piece: starts.get(piece, cut) for piece in pieces}
+    return joined
 
 
 def _lines_by_keyword(text):
