@@ -114,6 +114,8 @@ A repeat isn't swept if an earlier row put the fingers in exactly the same place
 ## The cell
 This is a text file, like [testdata/cell.txt](testdata/cell.txt), in which `#` starts a comment. Voxels are counted from 0. A block is one voxel, `X Y Z`, or two opposite corners, `X Y Z  X Y Z`.
 
+The model reads this file from inside a sandbox. A cell that you can read and it can't, such as one under /dev/shm, is refused with exit code 4. Move it to an ordinary folder.
+
 | Line | Meaning |
 |-|-|
 | `voxel MM` | The length of a voxel's side |

@@ -2,6 +2,7 @@
 
 import hashlib
 import os
+import stat
 from functools import cached_property
 
 import swept_volume
@@ -30,14 +31,18 @@ class Scene:
         return voxel_grid.Grid(contents.decode("utf-8-sig", errors="replace"))
 
     def layout(self):
-        # The command has read the file, but a name such as /dev/stdin means something else here.
-        if not os.path.isfile(self.file):
-            return Loaded.invalid(
-                "the model can't find it by this name, so give the file's own path, in UTF-8"
-            )
-
+        # The command has read the file, but a name such as /dev/stdin means something else here,
+        # and the sandbox keeps the model out of some folders, such as /dev/shm.
         try:
+            if not _is_file(self.file):
+                return Loaded.invalid(
+                    "the model can't find it by this name, so give the file's own path, in UTF-8"
+                )
             grid = self.grid
+        except PermissionError:
+            return Loaded.invalid(
+                "the model isn't allowed to read it here, so move it, or a copy, to an ordinary folder"
+            )
         except voxel_grid.FormatError as error:
             return Loaded.invalid(str(error))
         cell = Cell(part=_solid(grid.part), fixture=_solid(grid.fixture))
@@ -60,6 +65,16 @@ class Scene:
             closing_fingers=[_fingers(voxel, *swept.closings) for voxel in swept.steps[-1]],
             leaves_grid=swept.leaves_grid,
         )
+
+
+def _is_file(path):
+    """Unlike os.path.isfile, this doesn't take a path that's denied for one that's missing."""
+    try:
+        return stat.S_ISREG(os.stat(path).st_mode)
+    except PermissionError:
+        raise
+    except OSError:
+        return False
 
 
 def _triple(vector):
