@@ -1,7 +1,7 @@
 # Notes
 
 ## Open questions
-- The ticket for `--repeats` takes a half turn to only swap the fingers. But if a finger is lopsided along its y, as with a lug on one side, a half turn moves the lug, and one row can be clear while the other collides. Rules 1, 4 and 11 are kept, so such a row gets its own verdict, and is marked only if that's the same. Should it be left unmarked even then, since it's really another grasp? For now it's marked, as the ticket says.
+None.
 
 ## Rules that must always hold
 1. A grasp whose fingers meet anything before the jaws close is rejected.
@@ -41,5 +41,6 @@
 - A jaw direction less than 1 degree from the line of the approach is a mistake in the input. One that falls short by under a trillionth of a degree is put down to rounding, and allowed.
 - Whole turns are taken off a roll as it's written, before it's rounded to a float, so `3.6e300` is no roll at all. As in any column, a number too large for a float is refused.
 - With `--repeats`, two usable grasps have the same verdict if their clearances are equal before rounding, wherever the narrowest gap is.
+- A lopsided finger's half turn is marked as a repeat if its verdict is the same, though its lug is on the other side.
 - Repeats are found by comparing floats. So that rolls written a trillionth of a degree apart always match, their floats may be up to 1.06 trillionths apart.
 - If the model can't sweep a row, a repeat of that row gets three attempts of its own.
