@@ -86,6 +86,10 @@ fn squared_gap(a: Int, b: Int) -> SquaredGap {
   between * between
 }
 
+fn squared_gap_between(a: Voxel, b: Voxel) -> SquaredGap {
+  squared_gap(a.x, b.x) + squared_gap(a.y, b.y) + squared_gap(a.z, b.z)
+}
+
 // Returns a voxel of `block` that's as near to `other` as any, and the gap between them.
 fn nearest_in(block: Block, other: Block) -> (Voxel, SquaredGap) {
   claim holds(block, result.0)
@@ -98,7 +102,7 @@ fn nearest_in(block: Block, other: Block) -> (Voxel, SquaredGap) {
 
   to = block.nearest_to(other.low)
   from = other.nearest_to(to)
-  (to, squared_gap(from.x, to.x) + squared_gap(from.y, to.y) + squared_gap(from.z, to.z))
+  (to, squared_gap_between(from, to))
 }
 
 // Returns the indexes below `size` that are near enough to `low..=high` to have a narrower gap.
@@ -123,7 +127,7 @@ spec fn is_out_of_reach(gap: Gap?, around: Block, occupied: Voxel) -> Bool {
   }
 }
 
-// Returns the solid's runs in the rows that may be nearer to `around` than the gap.
+// Returns the solid's runs that are nearer to `around` than the gap.
 fn runs_near(solid: Solid, around: Block, known: Gap?) -> List<Block> {
   claim every voxel: Voxel {
     if is_covered(result, voxel) { is_in(solid, voxel) }
@@ -151,21 +155,19 @@ fn runs_near(solid: Solid, around: Block, known: Gap?) -> List<Block> {
       invariant every other: Voxel {
         if is_covered(before_layer, other)
             or (is_in(solid, other) and other.z == z and low_y <= other.y < y) {
-          is_covered(runs, other)
+          is_covered(runs, other) or is_out_of_reach(known, around, other)
         }
       }
 
-      spec before_row = runs
       for at, run in layer[y] {
-        invariant every other: Voxel {
-          if is_covered(before_row, other) { is_covered(runs, other) }
-        }
-
         invariant every done in layer[y][..at] {
-          every x in done.first..=done.last { is_covered(runs, Voxel { x, y, z }) }
+          every x in done.first..=done.last {
+            is_covered(runs, Voxel { x, y, z }) or is_out_of_reach(known, around, Voxel { x, y, z })
+          }
         }
 
-        runs.push(Block { low: Voxel { x: run.first, y, z }, high: Voxel { x: run.last, y, z } })
+        block = Block { low: Voxel { x: run.first, y, z }, high: Voxel { x: run.last, y, z } }
+        if is_narrower(nearest_in(block, around).1, known) { runs.push(block) }
       }
     }
   }
@@ -246,14 +248,23 @@ fn narrow(known: Gap?, step: Size, voxels: [Voxel], solid: Solid) -> Gap? {
   search(known, step, voxels, runs_near(solid, block_around(voxels), known))
 }
 
+// Returns some gap from the open fingers to where they grip the part, which takes no search.
+fn gap_to_grip(cell: Cell, sweep: Sweep) -> Gap? {
+  claim if result is some(gap) { is_real_gap(cell, sweep, gap) }
+
+  step = sweep.closing_step() - 1
+  swept = try sweep.steps[step].first()
+  occupied = try sweep.steps[step + 1].first_where(voxel => cell.part.has(voxel))
+  Gap { step, swept, occupied, squared: squared_gap_between(swept, occupied) }
+}
+
 // Returns none if there's nothing that the fingers mustn't meet, or they sweep nothing.
 pub fn narrowest_gap(cell: Cell, sweep: Sweep) -> Gap? {
   claim is_narrowest(cell, sweep, result)
   claim if result is some(gap) { is_real_gap(cell, sweep, gap) }
 
-  var narrowest: Gap? = none
-
-  // The last steps are usually the nearest, and a narrow gap makes each later search small.
+  // A narrow gap makes each later search small, and the last steps are usually the nearest.
+  var narrowest = gap_to_grip(cell, sweep)
   for step, voxels in reverse sweep.steps {
     if step != sweep.closing_step() { narrowest = narrow(narrowest, step, voxels, cell.part) }
     narrowest = narrow(narrowest, step, voxels, cell.fixture)
