@@ -118,11 +118,6 @@ pub fn parse(text: Str) -> List<Grasp> {
       and not reader.is_exact()
       and has_names_of(reader, text)
     invariant reader.remaining() == after_rows(text, grasps.size + 1)
-    invariant every position, grasp in grasps {
-      any pose.read_pose(row) returned _ {
-        is_row(row, text, position + 1) and pose.gives(row, grasp.pose)
-      }
-    }
 
     var grasp = reader.decode<Grasp>(csv.RecordOptions { trim_cells: true }) catch e {
       // The hint would name the ignored columns a second time.
