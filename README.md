@@ -134,7 +134,7 @@ These hold for any cell and sweeps that the model returns, in a run that doesn't
 - A usable grasp's clearance, in voxels, is exactly the narrowest gap between a swept voxel and one that it mustn't meet.
 - The ranking has every usable grasp once, and no others, by decreasing clearance. Ties keep their input order.
 - If the grasps file is accepted, each row is one grasp, with the grip point, jaw direction and roll that are in that row's own cells, read as floats. A group that's blank or missing has its default, and no group is half given. A roll of a whole turn or more is only proved to be a number.
-- A grasps file is never accepted with a column that differs from one of the program's only in the case of its letters.
+- A grasps file is never accepted if its header has one of the program's columns with any of the capitals A to Z in it. Which column the message names is only tested.
 - However the model crashes, either there are no verdicts, or every grasp has the right verdict for the sweep that the model returned for it, with its pose. That sweep passed the checks below.
 - With `--repeats`, a grasp may be judged by another row's sweep instead. That row has the same numbers, apart from the roll and a negated jaw direction. It's only tested that this gives the same verdict as the grasp's own sweep.
 - A mark always names an earlier row with the same verdict and the same numbers, apart from the roll and a negated jaw direction. Of the rows that the command takes it to repeat, that's the first with its verdict. It's only tested that their rolls match, and that every repeat is recognized.
