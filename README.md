@@ -151,7 +151,7 @@ These hold for any cell and sweeps that the model returns, in a run that doesn't
 
 **Only tested.**
 - The model's geometry, by cases worked by hand, and voxel for voxel against a slow, exact model in test/plain_model.py, on random cells and grasps.
-- The limit of a ten-thousandth of a voxel, in the same two ways. Random grasps also show that noise changes nothing in a report, and that a finger a thousandth of a voxel into a wall is rejected.
+- The limit of a ten-thousandth of a voxel, in the same two ways. Random grasps also show that noise in any number but the standoff, where it can add a step, changes nothing in a report, and that a finger a thousandth of a voxel into a wall is rejected.
 - That a finger is swept in the same way however it's divided into blocks, on random fingers.
 - That a usable grasp takes about as long as a rejected one, even among walls.
 - Which voxels each finger sweeps as it closes, in the same two ways. So it's only tested that sliding along the part doesn't count, and that a resting pad does.
