@@ -1,21 +1,15 @@
 #!/bin/sh
 # Tests that the built program, $PROGRAM, only ranks a grasp whose fingers both meet the part.
-set -eu
-
-# Compares the report on cell.txt and grasps.csv with standard input.
-expect_report() {
-  "$PROGRAM" cell.txt grasps.csv < /dev/null > out
-  diff - out
-}
+. "$(dirname "$0")"/helpers.sh
 
 # Fingers that go down the bore close on air, however much room they have.
-cp "$(dirname "$0")"/../testdata/tube.txt cell.txt
+cp "$testdata"/tube.txt cell.txt
 cat > grasps.csv <<'END'
 name,dx,dy,dz,standoff,opening
 outside,0,0,-1,40,70
 narrow,0,0,-1,40,10
 END
-expect_report <<'END'
+expect_report cell.txt grasps.csv <<'END'
 Usable, by clearance:
   1. outside: 4.00 mm
 No grip:
@@ -36,7 +30,7 @@ name,dx,dy,dz,standoff,opening
 top,0,0,-1,6,15
 below,0,0,1,3,15
 END
-expect_report <<'END'
+expect_report cell.txt grasps.csv <<'END'
 No grasp is usable.
 No grip:
   top: only one finger meets the part
@@ -57,7 +51,7 @@ name,dx,dy,dz,standoff,opening
 wide,0,0,-1,6,9
 snug,0,0,-1,6,1
 END
-expect_report <<'END'
+expect_report cell.txt grasps.csv <<'END'
 Usable, by clearance:
   1. wide: 4.00 mm
   2. snug: 0.00 mm
@@ -78,7 +72,7 @@ wide,0,0,-1,6,9
 snug,0,0,-1,6,3
 edgewise,1,0,0,6,13
 END
-expect_report <<'END'
+expect_report cell.txt grasps.csv <<'END'
 No grasp is usable.
 No grip:
   wide: only one finger meets the part
@@ -101,7 +95,7 @@ skims,0,0,-1,6,11
 side,0,1,0,6,11
 slant,0,1,-1,6,11
 END
-expect_report <<'END'
+expect_report cell.txt grasps.csv <<'END'
 Usable, by clearance:
   1. side: 3.00 mm
   2. slant: 3.00 mm
@@ -126,7 +120,7 @@ pin,0,0,-1,6,17
 air-1,0,0,-1,6,0
 hits,0,0,-1,6,13
 END
-expect_report <<'END'
+expect_report cell.txt grasps.csv <<'END'
 No grasp is usable.
 Rejected:
   pin: meets the fixture at step 7 (closing), voxel (22, 15, 8)
@@ -158,7 +152,7 @@ back,-1,0,0,8,11
 onto,0,0,-1,8,6
 far,0,0,-1,20,15
 END
-expect_report <<'END'
+expect_report cell.txt grasps.csv <<'END'
 Usable, by clearance:
   1. back: 2.00 mm
 Rejected:

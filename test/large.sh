@@ -1,6 +1,7 @@
 #!/bin/sh
 # Ranks 48 grasps in the sample cell at twice its resolution, which is 3 million voxels.
-set -eu
+. "$(dirname "$0")"/helpers.sh
+
 cat > cell.txt <<'END'
 voxel 1
 grid 161 161 120
@@ -15,7 +16,7 @@ END
 
 echo name,dx,dy,dz,standoff,opening > grasps.csv
 for opening in $(seq 15 62); do echo "g$opening,0,0,-1,40,$opening"; done >> grasps.csv
-"$PROGRAM" cell.txt grasps.csv > out
+expect_exit 0 cell.txt grasps.csv
 
 # The part is 24 mm wide, and a finger reaches the post once the opening is over 55 mm.
 test "$(grep -c ' mm$' out)" = 31

@@ -1,13 +1,7 @@
 #!/bin/sh
 # Tests that the built program, $PROGRAM, tells a planner's rounding noise from a real overlap.
-set -eu
-
-# Compares the report on grasps.csv with standard input. The cell is the bar's, with this line added.
-expect_report() {
-  { cat "$(dirname "$0")"/../testdata/bar.txt; echo "$1"; } > cell.txt
-  "$PROGRAM" cell.txt grasps.csv < /dev/null > out
-  diff - out
-}
+. "$(dirname "$0")"/helpers.sh
+cp "$testdata"/bar.txt .
 
 # Tips that pass level with the bar's top close on the clamp there, with noise too.
 cat > grasps.csv <<'END'
@@ -16,7 +10,8 @@ exact,0,0,-1,20,30,-24,0,8,0,1,0,
 noisy,4e-8,0,-1,20,30,-24,0,8,0,1,0,
 noisy-point,0,0,-1,20,30,-24,0,7.9999995,0,1,0,
 END
-expect_report 'fixture 16 29 10  20 31 12' <<'END'
+{ cat bar.txt; echo 'fixture 16 29 10  20 31 12'; } > clamped.txt
+expect_report clamped.txt grasps.csv <<'END'
 No grasp is usable.
 Rejected:
   exact: meets the fixture at step 11 (closing), voxel (16, 29, 10)
@@ -30,7 +25,7 @@ full,4e-8,0,-1,20,30,-24,0,0,0,1,0,
 noisy-roll,0,0,-1,20,30,-24,0,0,,,,90.0000025
 shallow,0,0,-1,20,30,-24,0,7.999,0,1,0,
 END
-expect_report '' <<'END'
+expect_report bar.txt grasps.csv <<'END'
 Usable, by clearance:
   1. full: 8.00 mm
   2. noisy-roll: 8.00 mm
@@ -53,7 +48,8 @@ flush-leaning,0,4e-7,-1,20,30,24,0,0,90
 flush-turned,0,0,-1,20,30,24,0,0,90.0005
 flush-turned-back,0,0,-1,20,30,24,0,0,89.9995
 END
-expect_report 'fixture 42 33 10  42 33 11' <<'END'
+{ cat bar.txt; echo 'fixture 42 33 10  42 33 11'; } > flush.txt
+expect_report flush.txt grasps.csv <<'END'
 Usable, by clearance:
   1. at-edge: 8.00 mm
   2. rests: 0.00 mm

@@ -1,26 +1,11 @@
 #!/bin/sh
 # Tests that the built program, $PROGRAM, judges each grasp at the pose that its row gives.
-set -eu
-
-# Compares the report on cell.txt and grasps.csv with standard input.
-expect_report() {
-  "$PROGRAM" cell.txt grasps.csv < /dev/null > out 2> err || { cat err; exit 1; }
-  diff - out
-}
-
-# Checks that grasps.csv is refused with this message, and that there's no report.
-expect_mistake() {
-  code=0
-  "$PROGRAM" cell.txt grasps.csv > out 2> err || code=$?
-  echo "sweepcheck: grasps.csv: $1" | diff - err
-  test "$code" = 4
-  test ! -s out
-}
+. "$(dirname "$0")"/helpers.sh
 
 # This is the example in README.md.
-cp "$(dirname "$0")"/../testdata/bar.txt cell.txt
-cp "$(dirname "$0")"/../testdata/bar.csv grasps.csv
-expect_report <<'END'
+cp "$testdata"/bar.txt cell.txt
+cp "$testdata"/bar.csv grasps.csv
+expect_report cell.txt grasps.csv <<'END'
 Usable, by clearance:
   1. left: 8.00 mm
   2. beside-clamp: 4.00 mm
@@ -37,7 +22,7 @@ left,1,0,0,0,26,-24,0,0
 left-and-aside,1,0,0,0,26,-24,0.5,0
 above,1,0,0,0,30,-24,0,20
 END
-expect_report <<'END'
+expect_report cell.txt grasps.csv <<'END'
 Usable, by clearance:
   1. left: 6.00 mm
   2. left-and-aside: 4.00 mm
@@ -48,7 +33,7 @@ No grip:
 END
 
 echo too-far,1,0,0,0,30,61.5,0,0 >> grasps.csv
-expect_mistake 'too-far: the grip point is outside the grid'
+expect_refusal 'grasps.csv: too-far: the grip point is outside the grid' cell.txt grasps.csv
 
 # The bar can be gripped across its width, at any point along it.
 cat > grasps.csv <<'END'
@@ -61,7 +46,7 @@ left-deep,0,0,-1,20,30,-24,0,-10,0,1,0
 past-the-end,0,0,-1,20,30,48,0,0,0,1,0
 at-the-edge,0,0,-1,20,30,61,0,0,0,1,0
 END
-expect_report <<'END'
+expect_report cell.txt grasps.csv <<'END'
 Usable, by clearance:
   1. left: 8.00 mm
   2. beside-clamp: 4.00 mm
@@ -84,7 +69,7 @@ touching,0,0,-1,20,26,-24,6,0,0,1,0
 just-over,0,0,-1,20,26,-24,6.1,0,0,1,0
 middle-past-the-side,0,0,-1,20,40,-24,-8,0,0,1,0
 END
-expect_report <<'END'
+expect_report cell.txt grasps.csv <<'END'
 Usable, by clearance:
   1. whole: 6.00 mm
   2. half-mm: 4.00 mm
@@ -102,7 +87,8 @@ a,0,0,-1,20,30,0,0.018,1
 b,0,0,-1,20,30,0,1,0
 c,0,0,-1,20,30,0,0.017,1
 END
-expect_mistake "jx, jy and jz can't all be 0, or be less than 1 degree from the line of the approach, on line 4"
+expect_refusal "grasps.csv: jx, jy and jz can't all be 0, or be less than 1 degree from the line of the approach, on line 4" \
+  cell.txt grasps.csv
 
 # The columns can be in any order, and each group can be blank.
 cat > grasps.csv <<'END'
@@ -110,7 +96,7 @@ roll,z,name,score,y,dx,dy,dz,x,standoff,opening
 90,0,a,0.9,0,0,0,-1,-24,20,30
  , ,b,0.4, ,0,0,-1, ,20,30
 END
-expect_report <<'END'
+expect_report cell.txt grasps.csv <<'END'
 Usable, by clearance:
   1. a: 8.00 mm
 Rejected:
@@ -124,7 +110,7 @@ name,dx,dy,dz,standoff,opening,x,y,z,roll
 a,0,0,-1,20,30,-24,0,0,90
 b,0,0,-1,20,30,-24,,0,90
 END
-expect_mistake "y: can't be blank unless x, y and z all are, on line 3"
+expect_refusal "grasps.csv: y: can't be blank unless x, y and z all are, on line 3" cell.txt grasps.csv
 
 # Nor is one outside the grid.
 cat > grasps.csv <<'END'
@@ -132,7 +118,7 @@ name,dx,dy,dz,standoff,opening,x,y,z,roll
 a,0,0,-1,20,30,-24,0,0,90
 too-far,0,0,-1,20,30,61.5,0,0,90
 END
-expect_mistake 'too-far: the grip point is outside the grid'
+expect_refusal 'grasps.csv: too-far: the grip point is outside the grid' cell.txt grasps.csv
 
 # A roll and a jaw direction are two ways to write the same pose.
 cat > cell.txt <<'END'
@@ -155,7 +141,7 @@ jaw-y-roll-90,0,0,-1,20,26,0,1,0,90
 as-today,0,0,-1,20,26,,,,
 side-roll-90,1,0,0,16,22,,,,90
 END
-expect_report <<'END'
+expect_report cell.txt grasps.csv <<'END'
 Usable, by clearance:
   1. side-roll-90: 5.65 mm
   2. roll-30: 4.00 mm
@@ -189,7 +175,7 @@ not-square,0,0,-1,6,9,-3,0,40,
 tilt,0.001,0,-1,6,9,,,,
 tilt-jaw-x,0.001,0,-1,6,9,1,0,0,
 END
-expect_report <<'END'
+expect_report cell.txt grasps.csv <<'END'
 Usable, by clearance:
   1. as-today: 2.00 mm
   2. jaw-x: 2.00 mm

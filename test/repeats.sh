@@ -1,12 +1,6 @@
 #!/bin/sh
 # Tests that the built program, $PROGRAM, points out the grasps that repeat an earlier one.
-set -eu
-
-# Compares the report for these arguments with standard input.
-expect_report() {
-  "$PROGRAM" "$@" < /dev/null > out 2> err || { cat err; exit 1; }
-  diff - out
-}
+. "$(dirname "$0")"/helpers.sh
 
 "$PROGRAM" --help | grep -q -e --repeats
 
@@ -162,11 +156,7 @@ name,dx,dy,dz,standoff,opening
 a,0,0,-1,6,29
 a,0,0,-1,6,29
 END
-code=0
-"$PROGRAM" --repeats cell.txt grasps.csv > out 2> err || code=$?
-test "$code" = 4
-test ! -s out
-echo 'sweepcheck: grasps.csv: name: an earlier grasp has it too, on line 3' | diff - err
+expect_refusal 'grasps.csv: name: an earlier grasp has it too, on line 3' --repeats cell.txt grasps.csv
 
 # The pads all but scrape the bar, so less than a trillionth of a degree makes them meet it.
 cat > grasps.csv <<'END'

@@ -1,22 +1,9 @@
 #!/bin/sh
-# Tests the output and exit codes of the built program, $PROGRAM. It runs in an empty folder.
-set -eu
-cp "$(dirname "$0")"/../testdata/* .
+# Tests the output and exit codes of the built program, $PROGRAM.
+. "$(dirname "$0")"/helpers.sh
+cp "$testdata"/* .
 
-# Runs the program, saves what it prints in the files out and err, and checks its exit code.
-expect_exit() {
-  expected_code=$1
-  shift
-  code=0
-  "$PROGRAM" "$@" > out 2> err || code=$?
-  if [ "$code" != "$expected_code" ]; then
-    echo "$*: expected exit code $expected_code, but got $code: $(cat err)"
-    exit 1
-  fi
-}
-
-expect_exit 0 cell.txt grasps.csv
-diff - out <<'END'
+expect_report cell.txt grasps.csv <<'END'
 Usable, by clearance:
   1. top-wide: 4.47 mm
   2. tilted: 4.00 mm
@@ -33,18 +20,24 @@ mv out sample_report
 
 # Rounding in a vertical direction doesn't turn the jaws toward the clamp.
 printf 'name,dx,dy,dz,standoff,opening\nexact,0,0,-1,40,36\nrounded,1e-16,0,-1,40,36\n' > tilts.csv
-expect_exit 0 cell.txt tilts.csv
-printf 'Usable, by clearance:\n  1. exact: 4.00 mm\n  2. rounded: 4.00 mm\n' | diff - out
+expect_report cell.txt tilts.csv <<'END'
+Usable, by clearance:
+  1. exact: 4.00 mm
+  2. rounded: 4.00 mm
+END
 
 # The fingers stop at the part, short of the clamp, however far they had to close.
 printf 'name,dx,dy,dz,standoff,opening\na,1,1,-4,40,40\nb,1,1,-4,40,41\nc,1,1,-4,40,42\n' > slants.csv
-expect_exit 0 cell.txt slants.csv
-printf 'Usable, by clearance:\n  1. a: 0.00 mm\n  2. b: 0.00 mm\n  3. c: 0.00 mm\n' | diff - out
+expect_report cell.txt slants.csv <<'END'
+Usable, by clearance:
+  1. a: 0.00 mm
+  2. b: 0.00 mm
+  3. c: 0.00 mm
+END
 
 # From 40 mm back, these fingers meet the part at step 15. Each 2 mm more is another step.
 printf 'name,dx,dy,dz,standoff,opening\na,0,0,-1,600,20\nb,0,0,-1,1000,20\nc,0,0,-1,2e6,20\n' > far.csv
-expect_exit 0 cell.txt far.csv
-diff - out <<'END'
+expect_report cell.txt far.csv <<'END'
 No grasp is usable.
 Rejected:
   a: meets the part at step 295, voxel (34, 38, 24)
@@ -54,38 +47,32 @@ END
 
 # A comment ends at a lone carriage return too, so the post on the next line is still there.
 awk '{ printf "%s%s", $0, /# clamp/ ? "\r" : "\n" }' cell.txt > mixed.txt
-expect_exit 0 mixed.txt grasps.csv
-diff sample_report out
+expect_report mixed.txt grasps.csv < sample_report
 
 # An ignored column changes neither the report nor the exit code, even if it can't be named.
 sed '1s/$/,score/; 2,$s/$/,1/' grasps.csv > scored.csv
-expect_exit 0 cell.txt scored.csv
-diff sample_report out
+expect_report cell.txt scored.csv < sample_report
 echo 'sweepcheck: scored.csv: ignoring the column score' | diff - err
 "$PROGRAM" cell.txt scored.csv > out 2> /dev/full
 diff sample_report out
 
 printf 'voxel 1\ngrid 4 4\n' > bad.txt
-expect_exit 4 bad.txt grasps.csv
-echo 'sweepcheck: bad.txt: grid: expected x, y and z as whole numbers, on line 2' | diff - err
+expect_refusal 'bad.txt: grid: expected x, y and z as whole numbers, on line 2' bad.txt grasps.csv
 
-expect_exit 4 missing grasps.csv
-echo 'sweepcheck: missing: no such file or folder' | diff - err
+expect_refusal 'missing: no such file or folder' missing grasps.csv
 
 mkfifo pipe
-expect_exit 4 pipe grasps.csv
-echo "sweepcheck: pipe: it's a pipe, a socket or a device that can't be used here" | diff - err
+expect_refusal "pipe: it's a pipe, a socket or a device that can't be used here" pipe grasps.csv
 
 # Some names lead the command to the cell, but not the model, which is another process.
+advice="the model can't find it by this name, so give the file's own path, in UTF-8"
 for name in /dev/stdin /dev/fd/9; do
-  expect_exit 4 "$name" grasps.csv < cell.txt 9< cell.txt
-  echo "sweepcheck: $name: the model can't find it by this name, so give the file's own path, in UTF-8" | diff - err
+  expect_refusal "$name: $advice" "$name" grasps.csv < cell.txt 9< cell.txt
 done
 
 latin1=$(printf 'c\351.txt')
 if cp cell.txt "$latin1"; then  # Not every file system allows this name.
-  expect_exit 4 "$latin1" grasps.csv
-  grep -q "the model can't find it by this name" err
+  expect_refusal "c\\x{e9}.txt: $advice" "$latin1" grasps.csv
 fi
 
 expect_exit 4 cell.txt
