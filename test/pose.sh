@@ -186,3 +186,30 @@ Rejected:
   not-square: meets the fixture at step 4, voxel (20, 11, 9)
   tilt: meets the fixture at step 5, voxel (20, 10, 8)
 END
+
+# With no jaw direction, only a tilt of over a millionth of a radian can turn the jaws.
+cat > cell.txt <<'END'
+# A bar along x.
+voxel 1
+grid 41 31 24
+target 20 15 5
+part 8 13 2  32 17 7
+finger 0 -1 0  0 1 5
+END
+cat > grasps.csv <<'END'
+name,dx,dy,dz,standoff,opening
+upright,0,0,-1,6,11
+under-the-limit,9e-07,0,-1,6,11
+over-the-limit,1.1e-06,0,-1,6,11
+over-toward-y,0,1.1e-06,-1,6,11
+from-the-end,1,0,0,2,11
+END
+expect_report cell.txt grasps.csv <<'END'
+Usable, by clearance:
+  1. over-the-limit: 3.00 mm
+  2. from-the-end: 3.00 mm
+Rejected:
+  upright: meets the part at step 4, voxel (14, 14, 7)
+  under-the-limit: meets the part at step 4, voxel (14, 14, 7)
+  over-toward-y: meets the part at step 4, voxel (14, 14, 7)
+END

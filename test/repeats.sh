@@ -202,3 +202,22 @@ Not checked:
   far: the fingers leave the grid
   far-reversed: the fingers leave the grid (same as far)
 END
+
+# But its half turn is marked where the verdict is the same, though the lug has changed sides.
+cat > grasps.csv <<'END'
+name,dx,dy,dz,standoff,opening,roll
+clear,0,0,-1,6,9,0
+half-turn,0,0,-1,6,9,180
+whole-turn,0,0,-1,6,9,360
+snug,0,0,-1,6,5,90
+snug-half-turn,0,0,-1,6,5,270
+END
+expect_report --repeats cell.txt grasps.csv <<'END'
+Usable, by clearance:
+  1. clear: 2.00 mm
+  2. whole-turn: 2.00 mm (same as clear)
+  3. snug: 0.00 mm
+  4. snug-half-turn: 0.00 mm (same as snug)
+Rejected:
+  half-turn: meets the fixture at step 4, voxel (20, 11, 9)
+END
