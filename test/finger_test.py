@@ -1,18 +1,14 @@
 #!/usr/bin/env python3
 """Tests that only a finger's shape matters, and not how its lines divide it into blocks."""
 
-import os
 import random
-import subprocess
 import sys
 import unittest
-from pathlib import Path
 
 sys.dont_write_bytecode = True
-sys.path.insert(0, str(Path(__file__).resolve().parent.parent / "model"))
 import plain_model
+from helpers import grid_of, report_of, start
 from plain_model import voxels_of
-from voxel_grid import Grid
 
 FORK = [[(0, 1), (-3, -2), (-1, 7)], [(0, 1), (2, 3), (-1, 7)], [(0, 1), (-3, 3), (4, 7)]]
 
@@ -40,7 +36,7 @@ def mirrored(blocks):
 
 
 def grid_with(finger):
-    return Grid(plain_model.cell_text(plain_model.Cell(1, [99] * 3, [0] * 3, [[(0, 0)] * 3], [], finger)))
+    return grid_of(plain_model.Cell(1, [99] * 3, [0] * 3, [[(0, 0)] * 3], [], finger))
 
 
 def swept_blocks(finger):
@@ -80,7 +76,7 @@ class AnyDivision(unittest.TestCase):
 
     def test_a_fork_straddles_a_rib(self):
         part, table, rib = [(13, 17), (11, 19), (1, 7)], [(0, 30), (0, 30), (0, 0)], [(19, 26), (15, 15), (1, 7)]
-        Path("grasps.csv").write_text(
+        grasps = (
             "name,dx,dy,dz,standoff,opening,x,y,z\n"
             "straddles,0,0,-1,8,11,0,0,0\n"
             "aside,0,0,-1,8,11,0,1,0\n"
@@ -91,8 +87,7 @@ class AnyDivision(unittest.TestCase):
         listed = [[(index, index) for index in voxel] for voxel in sorted(voxels_of(FORK))]
         for finger in [FORK, listed, divided(FORK, rng, 0.8), divided(FORK, rng, 1)]:
             cell = plain_model.Cell(1, [31, 31, 30], [15, 15, 6], [part], [table, rib], finger)
-            Path("cell.txt").write_text(plain_model.cell_text(cell))
-            report = subprocess.check_output([os.environ["PROGRAM"], "cell.txt", "grasps.csv"], text=True)
+            report = report_of(start(plain_model.cell_text(cell), grasps))
             self.assertEqual(report.splitlines(), [
                 "Usable, by clearance:",
                 "  1. straddles: 1.00 mm",

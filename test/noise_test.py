@@ -1,28 +1,14 @@
 #!/usr/bin/env python3
 """Tests random grasps that only just touch things, in the model and the built program, $PROGRAM."""
 
-import os
 import random
-import subprocess
 import sys
 import unittest
 from fractions import Fraction
-from pathlib import Path
 
 sys.dont_write_bytecode = True
-sys.path.insert(0, str(Path(__file__).resolve().parent.parent / "model"))
 import plain_model
-from swept_volume import sweep
-from voxel_grid import Grid
-
-HEADER = "name,dx,dy,dz,standoff,opening,x,y,z,jx,jy,jz,roll\n"
-
-
-def run(cell, rows):
-    Path("cell.txt").write_text(plain_model.cell_text(cell))
-    Path("grasps.csv").write_text(HEADER + "".join(",".join(map(str, row)) + "\n" for row in rows))
-    command = [os.environ["PROGRAM"], "cell.txt", "grasps.csv"]
-    return subprocess.run(command, stdout=subprocess.PIPE, text=True, check=True).stdout
+from helpers import COLUMNS, real_sweep, row_of, rows_of, run, with_part_between_pads
 
 
 def flush_grasp(rng):
@@ -33,33 +19,25 @@ def flush_grasp(rng):
     return plain_model.Grasp(direction, rng.randint(0, 3), Fraction(rng.choice([1, 3, 4, 5, 7])), grip_point, jaw)
 
 
-def cell_around_a_part(rng):
-    cell = plain_model.random_cell(rng)
-    return cell._replace(
-        part=[[(middle - rng.randint(0, 1), middle) for middle in cell.target]],
-        finger=[[(0, 0)] * 3, *cell.finger[1:]],
-    )
-
-
 class Noise(unittest.TestCase):
     maxDiff = None
 
     def test_a_planners_noise_changes_nothing_in_the_report(self):
         rng = random.Random(8)
 
-        def noisy(*numbers):
-            return [number + rng.choice([0, 1, -1]) * 10 ** rng.uniform(-9, -6.5) for number in numbers]
+        def with_noise(row):
+            # Noise in the standoff can add a step.
+            return row | {
+                column: row.get(column, 0) + rng.choice([0, 1, -1]) * 10 ** rng.uniform(-9, -6.5)
+                for column in COLUMNS
+                if column not in ("name", "standoff")
+            }
 
         reports = ""
         for _ in range(8):
-            cell = cell_around_a_part(rng)
+            cell = with_part_between_pads(plain_model.random_cell(rng), rng)
             grasps = {f"g{n}": flush_grasp(rng) for n in range(12)}
-            rows = []
-            for name, grasp in grasps.items():
-                standoff, opening = plain_model.millimeters(cell, grasp)
-                point, jaw, _ = plain_model.pose_numbers(cell, grasp)
-                # Noise in the standoff can add a step.
-                rows.append([name, *noisy(*grasp.direction), standoff, *noisy(opening, *point, *jaw, 0)])
+            rows = [with_noise(row) for row in rows_of(cell, grasps)]
             expected = plain_model.report(cell, grasps)
             self.assertEqual(run(cell, rows), expected, (cell, rows))
             reports += expected
@@ -70,7 +48,7 @@ class Noise(unittest.TestCase):
     def test_every_voxel_is_the_exact_models_on_both_sides_of_the_limit(self):
         rng = random.Random(9)
         for _ in range(150):
-            cell, grasp = cell_around_a_part(rng), flush_grasp(rng)
+            cell, grasp = with_part_between_pads(plain_model.random_cell(rng), rng), flush_grasp(rng)
             millionths = [0, 7, 93, 107, 193, 207, 1000]
             if rng.randrange(2):
                 millionths += [100, 200]  # Rounding mustn't decide a depth of exactly the limit.
@@ -91,10 +69,7 @@ class Noise(unittest.TestCase):
                 opening=2 * nudged(grasp.opening / 2),
                 grip_point=[nudged(part) for part in grasp.grip_point],
             )
-            point, jaw, roll = plain_model.pose_numbers(cell, grasp)
-            grid = Grid(plain_model.cell_text(cell))
-            result = sweep(grid, grasp.direction, *plain_model.millimeters(cell, grasp), point, jaw, roll or 0)
-            self.assertEqual(result, plain_model.sweep(cell, grasp), (cell, grasp))
+            self.assertEqual(real_sweep(cell, grasp), plain_model.sweep(cell, grasp), (cell, grasp))
 
     def test_a_thousandth_into_a_wall_is_rejected_even_between_its_voxels(self):
         rng = random.Random(10)
@@ -122,9 +97,7 @@ class Noise(unittest.TestCase):
                     aim[axis] = -sign * Fraction("15.501")
                     deepest = min(corners, key=lambda corner: sign * corner[axis])
                     grasp = grasp._replace(grip_point=[a - b for a, b in zip(aim, deepest)])
-                    point, jaw, roll = plain_model.pose_numbers(cell, grasp)
-                    lengths = plain_model.millimeters(cell, grasp)
-                    rows.append([n, *grasp.direction, *lengths, *point, *(jaw or [""] * 3), roll or 0])
+                    rows.append(row_of(n, cell, grasp))
                 report = run(cell, rows)
                 self.assertEqual(report.count(": meets the "), len(rows), (cell, rows, report))
 

@@ -2,35 +2,14 @@
 """Tests random poses, in the Python model and in the built program, $PROGRAM."""
 
 import math
-import os
 import random
-import subprocess
 import sys
 import unittest
-from pathlib import Path
 
 sys.dont_write_bytecode = True
-sys.path.insert(0, str(Path(__file__).resolve().parent.parent / "model"))
 import plain_model
+from helpers import COLUMNS, grid_of, real_sweep, rows_of, run, with_part_between_pads
 from swept_volume import sweep
-from voxel_grid import Grid
-
-COLUMNS = "name dx dy dz standoff opening x y z jx jy jz roll".split()
-
-
-def run(cell, grasps, rng):
-    """Runs the program on a dict of grasps by name, with the columns in a random order."""
-    rows = [COLUMNS]
-    for name, grasp in grasps.items():
-        point, jaw, roll = plain_model.pose_numbers(cell, grasp)
-        pose = [*(point or [""] * 3), *(jaw or [""] * 3), "" if roll is None else roll]
-        rows.append([name, *grasp.direction, *plain_model.millimeters(cell, grasp), *pose])
-    order = rng.sample(range(len(COLUMNS)), len(COLUMNS))
-    Path("cell.txt").write_text(plain_model.cell_text(cell))
-    Path("grasps.csv").write_text("\n".join(",".join(str(row[i]) for i in order) for row in rows))
-    command = [os.environ["PROGRAM"], "cell.txt", "grasps.csv"]
-    result = subprocess.run(command, capture_output=True, text=True)
-    return result.returncode, result.stdout, result.stderr
 
 
 class AgainstPlainModel(unittest.TestCase):
@@ -40,24 +19,17 @@ class AgainstPlainModel(unittest.TestCase):
         rng = random.Random(3)
         for _ in range(40):
             cell, grasp = plain_model.random_cell(rng), plain_model.random_posed_grasp(rng)
-            point, jaw, roll = plain_model.pose_numbers(cell, grasp)
-            grid = Grid(plain_model.cell_text(cell))
-            lengths = plain_model.millimeters(cell, grasp)
-            result = sweep(grid, grasp.direction, *lengths, point or (0, 0, 0), jaw, roll or 0)
-            self.assertEqual(result, plain_model.sweep(cell, grasp), (cell, grasp))
+            self.assertEqual(real_sweep(cell, grasp), plain_model.sweep(cell, grasp), (cell, grasp))
 
     def test_the_report_on_a_mix_of_poses_is_the_exact_models(self):
         rng = random.Random(3)
         reports = ""
         for _ in range(6):
-            cell = plain_model.random_cell(rng)
-            cell = cell._replace(
-                part=[[(middle, middle + rng.randint(0, 1)) for middle in cell.target]],
-                finger=[[(0, 0)] * 3, *cell.finger[1:]],
-            )
+            cell = with_part_between_pads(plain_model.random_cell(rng), rng)
             grasps = {f"g{n}": plain_model.random_posed_grasp(rng) for n in range(8)}
             expected = plain_model.report(cell, grasps)
-            self.assertEqual(run(cell, grasps, rng), (0, expected, ""), (cell, grasps))
+            shuffled = rng.sample(COLUMNS, len(COLUMNS))
+            self.assertEqual(run(cell, rows_of(cell, grasps), columns=shuffled), expected, (cell, grasps))
             reports += expected
 
         for words in ["2. g", "the part at", "the fixture", "No grip", "leave the grid"]:
@@ -81,7 +53,7 @@ class TheSamePose(unittest.TestCase):
         for rng, cell, grasp, roll in self.cases():
             elsewhere = [rng.randrange(side) for side in cell.size]
             point = [float((a - b) * cell.voxel_mm) for a, b in zip(cell.target, elsewhere)]
-            here, moved = (Grid(plain_model.cell_text(cell._replace(target=at))) for at in (cell.target, elsewhere))
+            here, moved = grid_of(cell), grid_of(cell._replace(target=elsewhere))
             self.assertEqual(
                 sweep(moved, *grasp, point, roll_degrees=roll),
                 sweep(here, *grasp, roll_degrees=roll),
@@ -97,7 +69,7 @@ class TheSamePose(unittest.TestCase):
             # This is Rodrigues' formula, less its term along the approach, which doesn't count.
             cos, sin = math.cos(math.radians(roll)), math.sin(math.radians(roll))
             turned = [cos * j[i] + sin * (a[i - 2] * j[i - 1] - a[i - 1] * j[i - 2]) for i in range(3)]
-            grid = Grid(plain_model.cell_text(cell))
+            grid = grid_of(cell)
             self.assertEqual(
                 sweep(grid, *grasp, jaw=j, roll_degrees=roll),
                 sweep(grid, *grasp, jaw=turned),

@@ -3,26 +3,25 @@
 
 import itertools
 import math
-import os
 import random
-import subprocess
+import sys
 import tempfile
 import time
 import unittest
 from concurrent.futures import ThreadPoolExecutor
-from pathlib import Path
+
+sys.dont_write_bytecode = True
+from helpers import report_of, start
 
 HEADER = "name,dx,dy,dz,standoff,opening,roll\n"
 
 
 def timed_report(cell, rows):
     with tempfile.TemporaryDirectory(dir=".") as folder:
-        Path(folder, "cell.txt").write_text(cell)
-        Path(folder, "grasps.csv").write_text(HEADER + "\n".join(rows))
-        command = [os.environ["PROGRAM"], "cell.txt", "grasps.csv"]
-        start = time.monotonic()
-        result = subprocess.run(command, cwd=folder, stdout=subprocess.PIPE, text=True, check=True)
-        return time.monotonic() - start, result.stdout
+        program = start(cell, HEADER + "\n".join(rows), folder=folder)
+        started = time.monotonic()
+        report = report_of(program)
+        return time.monotonic() - started, report
 
 
 class Timed(unittest.TestCase):

@@ -6,11 +6,10 @@ import math
 import random
 import sys
 import unittest
-from pathlib import Path
 
 sys.dont_write_bytecode = True
-sys.path.insert(0, str(Path(__file__).resolve().parent.parent / "model"))
 import plain_model
+from helpers import real_sweep
 from swept_volume import sweep
 from voxel_grid import Grid
 
@@ -255,8 +254,7 @@ class AgainstPlainModel(unittest.TestCase):
         outcomes = []
         for _ in range(120):
             cell, grasp = plain_model.random_cell(rng), plain_model.random_grasp(rng)
-            grid = Grid(plain_model.cell_text(cell))
-            result = sweep(grid, grasp.direction, *plain_model.millimeters(cell, grasp))
+            result = real_sweep(cell, grasp)
             self.assertEqual(result, plain_model.sweep(cell, grasp), (cell, grasp))
             outcomes.append(result.leaves_grid)
         self.assertGreaterEqual(min(outcomes.count(False), outcomes.count(True)), 20)

@@ -3,10 +3,9 @@
 
 import sys
 import unittest
-from pathlib import Path
 
 sys.dont_write_bytecode = True
-sys.path.insert(0, str(Path(__file__).resolve().parent.parent / "model"))
+import helpers  # This puts model/ on the path.
 from voxel_grid import FormatError, Grid
 
 CELL = "voxel 0.5\ngrid 6 5 4\ntarget 1 2 3\npart 1 2 3\nfinger 0 -1 0  1 1 2\n"
