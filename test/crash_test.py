@@ -4,23 +4,18 @@
 import contextlib
 import os
 import signal
-import subprocess
+import sys
 import time
 import unittest
 from pathlib import Path
 
-TESTDATA = Path(__file__).resolve().parent.parent / "testdata"
-CELL = (TESTDATA / "cell.txt").read_text()
+sys.dont_write_bytecode = True
+from helpers import PROJECT, report_of, start
+
+CELL, TUBE, BAR = ((PROJECT / "testdata" / name).read_text() for name in ("cell.txt", "tube.txt", "bar.txt"))
 GRASPS = "name,dx,dy,dz,standoff,opening\n" + "".join(
     f"g{n},{n % 5 - 2},{n % 3 - 1},-4,40,{20 + n % 40}\n" for n in range(120)
 )
-
-
-def start(grasps=GRASPS, cell=CELL, options=()):
-    Path("cell.txt").write_text(cell)
-    Path("grasps.csv").write_text(grasps)
-    command = [os.environ["PROGRAM"], *options, "cell.txt", "grasps.csv"]
-    return subprocess.Popen(command, stdout=subprocess.PIPE, stderr=subprocess.PIPE, text=True)
 
 
 def descendants(pid):
@@ -46,82 +41,75 @@ def busy_models(program):
         time.sleep(0.01)
 
 
-class Crashes(unittest.TestCase):
-    def test_the_report_is_the_same_after_crashes(self):
-        expected, _ = start().communicate()
-        self.assertIn("Usable", expected)
-        self.assertIn("Rejected", expected)
+def kill_once(program):
+    """Kills the model while it's sweeping. Like the next two, this returns how many it killed."""
+    os.kill(next(busy_models(program)), signal.SIGKILL)
+    return 1
 
-        program = start()
-        models = busy_models(program)
-        os.kill(next(models), signal.SIGKILL)
-        os.kill(next(models), signal.SIGKILL)
+
+def kill_twice(program):
+    models = busy_models(program)
+    os.kill(next(models), signal.SIGKILL)
+    os.kill(next(models), signal.SIGKILL)
+    return 2
+
+
+def kill_again_as_it_restarts(program):
+    model = next(busy_models(program))
+    seen = {pid for pid, _ in descendants(program.pid)}
+    os.kill(model, signal.SIGKILL)
+    while not (restarted := [pid for pid, _ in descendants(program.pid) if pid not in seen]):
+        assert program.poll() is None, "the program ended without restarting the model"
+    os.kill(restarted[-1], signal.SIGKILL)
+    return 2
+
+
+class Crashes(unittest.TestCase):
+    def report_despite(self, kill, cell, grasps, *options):
+        """Checks that `kill` leaves a run's report as it is with no crash, and returns that report."""
+        expected = report_of(start(cell, grasps, *options))
+        program = start(cell, grasps, *options)
+        kills = kill(program)
         report, errors = program.communicate()
-        self.assertEqual(errors.count("killed by signal"), 2)
+        self.assertEqual(errors.count("The process for src/model was killed by signal"), kills, errors)
         self.assertEqual((program.returncode, report), (0, expected))
+        return report
+
+    def test_the_report_is_the_same_after_crashes(self):
+        report = self.report_despite(kill_twice, CELL, GRASPS)
+        self.assertIn("Usable", report)
+        self.assertIn("Rejected", report)
 
     def test_a_crash_leaves_each_grasp_in_its_list(self):
-        tube = (TESTDATA / "tube.txt").read_text()
         grasps = "name,dx,dy,dz,standoff,opening\n" + "".join(
             f"g{n},0,0,-1,{60 if n % 7 == 0 else 40},{10 + n % 5 * 15}\n" for n in range(60)
         )
-        expected, _ = start(grasps, tube).communicate()
+        report = self.report_despite(kill_once, TUBE, grasps)
         for title in ["Usable", "Rejected", "No grip", "Not checked"]:
-            self.assertIn(title, expected)
-
-        program = start(grasps, tube)
-        os.kill(next(busy_models(program)), signal.SIGKILL)
-        report, errors = program.communicate()
-        self.assertEqual(errors.count("killed by signal"), 1)
-        self.assertEqual((program.returncode, report), (0, expected))
+            self.assertIn(title, report)
 
     def test_a_crash_leaves_each_grasp_at_its_own_pose(self):
-        bar = (TESTDATA / "bar.txt").read_text()
         poses = ["-24,0,0,0,1,0,", ",,,,,,", "16,0.5,0,,,,80", ",,,0,1,0,", "48,0,0,1,1,0,-45"]
         grasps = "name,dx,dy,dz,standoff,opening,x,y,z,jx,jy,jz,roll\n" + "".join(
             f"g{n},0,0,-1,20,30,{poses[n % 5]}\n" for n in range(150)
         )
-        expected, _ = start(grasps, bar).communicate()
-        self.assertEqual(len({line.partition(": ")[2] for line in expected.splitlines()} - {""}), 5)
-
-        program = start(grasps, bar)
-        os.kill(next(busy_models(program)), signal.SIGKILL)
-        report, errors = program.communicate()
-        self.assertEqual(errors.count("killed by signal"), 1)
-        self.assertEqual((program.returncode, report), (0, expected))
+        report = self.report_despite(kill_once, BAR, grasps)
+        self.assertEqual(len({line.partition(": ")[2] for line in report.splitlines()} - {""}), 5)
 
     def test_a_crash_leaves_each_repeat_with_its_mark(self):
-        bar = (TESTDATA / "bar.txt").read_text()
         grasps = "name,dx,dy,dz,standoff,opening,roll\n" + "".join(
             f"g{roll},0,0,-1,20,30,{roll}\n" for roll in range(0, 360, 4)
         )
-        expected, _ = start(grasps, bar, ["--repeats"]).communicate()
-        self.assertEqual(expected.count("(same as "), 45)
-
-        program = start(grasps, bar, ["--repeats"])
-        os.kill(next(busy_models(program)), signal.SIGKILL)
-        report, errors = program.communicate()
-        self.assertEqual(errors.count("killed by signal"), 1)
-        self.assertEqual((program.returncode, report), (0, expected))
+        report = self.report_despite(kill_once, BAR, grasps, "--repeats")
+        self.assertEqual(report.count("(same as "), 45)
 
     def test_a_crash_as_the_model_restarts_is_tried_again(self):
         grasps = "".join(GRASPS.splitlines(keepends=True)[:61])
-        expected, _ = start(grasps).communicate()
-
-        program = start(grasps)
-        model = next(busy_models(program))
-        seen = {pid for pid, _ in descendants(program.pid)}
-        os.kill(model, signal.SIGKILL)
-        while not (restarted := [pid for pid, _ in descendants(program.pid) if pid not in seen]):
-            self.assertIsNone(program.poll())
-        os.kill(restarted[-1], signal.SIGKILL)
-        report, errors = program.communicate()
-        self.assertEqual(errors.count("The process for src/model was killed"), 2)
-        self.assertEqual((program.returncode, report), (0, expected))
+        self.report_despite(kill_again_as_it_restarts, CELL, grasps)
 
     def test_a_crash_after_the_report_leaves_the_exit_code_alone(self):
         for delay_ms in range(20):
-            with start("name,dx,dy,dz,standoff,opening\na,0,0,-1,40,32\n") as program:
+            with start(CELL, "name,dx,dy,dz,standoff,opening\na,0,0,-1,40,32\n") as program:
                 self.assertEqual(program.stdout.readline(), "Usable, by clearance:\n")
                 time.sleep(delay_ms / 2000)
                 for pid, _ in list(descendants(program.pid))[-1:]:
@@ -130,7 +118,7 @@ class Crashes(unittest.TestCase):
                 self.assertEqual(program.wait(), 0)
 
     def test_a_cell_that_changed_before_a_crash_is_not_reloaded(self):
-        program = start()
+        program = start(CELL, GRASPS)
         model = next(busy_models(program))
         Path("cell.txt").write_text(CELL.replace("target 40", "target 41"))
         os.kill(model, signal.SIGKILL)
