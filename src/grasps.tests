@@ -1,4 +1,4 @@
-const header = "name,dx,dy,dz,standoff,opening\n"
+import ./samples { header }
 
 fn refusal(text: Str) -> Text {
   _ = parse(text) catch e { return "{e}" }

@@ -1,8 +1,6 @@
 import system { FakeDisk, FakeEnv, FakeLog, FakeStdout }
 import ./model { Model }
-
-const cell_file: [u8] = embed "../testdata/cell.txt"
-const header = "name,dx,dy,dz,standoff,opening\n"
+import ./samples { cell_file, header }
 
 // The model reads the real testdata/cell.txt, and the command reads this copy of it.
 fn files() -> FakeDisk {

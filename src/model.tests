@@ -1,17 +1,10 @@
-import codec
-import sha256
 import sim
 import tasks
 import ./grid { Fingers }
 import ./pose { Pose, Vector }
-import ./samples { at, cell_of, sweep_of }
+import ./samples { at, cell_of, open_scene, sweep_of }
 
-const cell_file: [u8] = embed "../testdata/cell.txt"
 const bounds = Bounds { x: 81, y: 81, z: 60 }
-
-fn open_scene(contents: [u8] = cell_file) -> Scene {
-  Scene.open(grants.readable("testdata/cell.txt"), codec.hex(sha256.sha256(contents)))
-}
 
 fn from_above(standoff: F64 = 6.0) -> Grasp {
   Grasp { name: "top", dx: 0.0, dy: 0.0, dz: -1.0, standoff, opening: 30.0 }

@@ -1,7 +1,6 @@
-import ./clearance { Gap, SquaredGap }
 import ./contact { Contact }
 import ./grasps as grasp_file
-import ./samples { at }
+import ./samples { at, usable }
 
 // Each row has dx, dy, dz, standoff, opening, x, y, z, jx, jy, jz and roll.
 fn grasps_in(rows: [Text]) -> List<Grasp> {
@@ -87,10 +86,6 @@ test twins_with {
   "1,0,0,", ",,,"            => (false, false)
   ",,,", ",,,90"             => (false, false)
   ",,,180", ",,,1e-20"       => (false, false)
-}
-
-fn usable(squared: SquaredGap, x: Int = 0) -> Verdict {
-  :usable(Gap { step: 0, swept: at(x), occupied: at(x), squared })
 }
 
 fn rejected(x: Int) -> Verdict {

@@ -1,9 +1,4 @@
-import ./clearance { Gap }
-import ./samples { at }
-
-fn usable(squared: SquaredGap) -> Verdict {
-  :usable(Gap { step: 0, swept: at(0), occupied: at(0), squared })
-}
+import ./samples { at, usable }
 
 fn unmarked(count: Size) -> List<Size?> { List.filled(count, none) }
 

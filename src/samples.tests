@@ -1,5 +1,16 @@
-// Builds small cells and sweeps for the other tests.
+// The cells, sweeps and verdicts that the other tests share.
+import codec
+import grants
+import sha256
+import ./clearance { Gap, SquaredGap }
 import ./grid { Cell, Fingers, Run, Solid, Sweep, Voxel }
+import ./model { Scene }
+import ./verdicts { Verdict }
+
+pub const cell_file: [u8] = embed "../testdata/cell.txt"
+
+// The columns that every grasps file has.
+pub const header = "name,dx,dy,dz,standoff,opening\n"
 
 const side = 8
 
@@ -27,4 +38,14 @@ pub fn cell_of(part: [Voxel], fixture: [Voxel]) -> Cell {
 pub fn sweep_of(take steps: List<List<Voxel>>, leaves_grid: Bool = false) -> Sweep {
   closing_fingers = steps[steps.size - 1].map(_ => Fingers.both)
   Sweep { steps, closing_fingers, leaves_grid }
+}
+
+// `x` is where the gap is.
+pub fn usable(squared: SquaredGap, x: Int = 0) -> Verdict {
+  :usable(Gap { step: 0, swept: at(x), occupied: at(x), squared })
+}
+
+// Opens testdata/cell.txt in the real model, which is told to expect these contents.
+pub fn open_scene(contents: [u8] = cell_file) -> Scene {
+  Scene.open(grants.readable("testdata/cell.txt"), codec.hex(sha256.sha256(contents)))
 }

@@ -1,20 +1,11 @@
-import codec
 import glue
-import grants
-import sha256
 import sim
 import ./grasps as grasp_file
 import ./model { Bounds, VoxelLength }
-import ./samples { at, sweep_of }
-
-const cell_file: [u8] = embed "../testdata/cell.txt"
-
-fn open_scene() -> Scene {
-  Scene.open(grants.readable("testdata/cell.txt"), codec.hex(sha256.sha256(cell_file)))
-}
+import ./samples { at, header, open_scene, sweep_of }
 
 fn three_grasps() -> List<Grasp> {
-  grasp_file.parse("name,dx,dy,dz,standoff,opening\na,0,0,-1,2,30\nb,0,0,-1,2,10\nc,0,0,-1,2,40")
+  grasp_file.parse(header + "a,0,0,-1,2,30\nb,0,0,-1,2,10\nc,0,0,-1,2,40")
 }
 
 type Fault = crashes | raises | garbles | strays | loses_closing | loses_finger

@@ -1,4 +1,4 @@
-import ./samples { at, cell_of, sweep_of }
+import ./samples { at, cell_of, sweep_of, usable }
 
 fn cell() -> Cell { cell_of([at(4)], [at(7)]) }
 
@@ -19,10 +19,6 @@ test "a sweep that closes on nothing has no grip, unless it collides or leaves t
   expect judge(cell(), sweep_of([[at(0)], [at(1)]])) == :no_grip(:both_fingers)
   expect judge(cell(), sweep_of([[at(0)], [at(7)]])) is :rejected(_)
   expect judge(cell(), sweep_of([[at(0)], [at(1)]], leaves_grid: true)) == :leaves_grid
-}
-
-fn usable(squared: SquaredGap) -> Verdict {
-  :usable(Gap { step: 0, swept: at(0), occupied: at(0), squared })
 }
 
 test "the widest clearance comes first, and ties keep their order" {
