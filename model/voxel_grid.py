@@ -8,6 +8,10 @@ from collections import namedtuple
 # The voxels from one corner to the other, inclusive. Each corner is (x, y, z).
 Block = namedtuple("Block", "low high")
 
+# A finger is long in z, so it's cut across that first, and then across x. With y last, each block is a
+# whole run of voxels in y, so a shape that's symmetric in y has symmetric blocks.
+CUTTING_ORDER = (2, 0, 1)
+
 SETTINGS = ("voxel", "grid", "target")
 SOLIDS = ("part", "fixture", "finger")
 
@@ -54,7 +58,7 @@ class Grid:
         if math.isinf(self.diagonal * self.voxel_mm * 100):
             raise FormatError("the grid is too long to measure in millimeters")
         self.target = _read_one(lines, "target", self._target)
-        self.finger = _joined(_read_some(lines, "finger", self._finger_block))
+        self.finger = sorted(_joined(_read_some(lines, "finger", self._finger_block)))
         try:
             self.part = Solid(self.size, _read_some(lines, "part", self._cell_block))
             self.fixture = Solid(self.size, _read_all(lines, "fixture", self._cell_block))
@@ -92,35 +96,51 @@ class Grid:
         return block
 
 
-def _joined(blocks):
-    """Returns the blocks' voxels as large blocks that don't overlap, and depend only on the shape.
+def _joined(blocks, axes=CUTTING_ORDER):
+    """Returns the blocks' voxels as a set of large blocks that don't overlap, and depend only on the shape.
 
-    A finger is long in z, so it's cut across that first. Each block is a whole run of voxels in y, so
-    a shape that's symmetric in y has symmetric blocks.
+    This cuts the shape across the first of the axes, and joins each cross-section along the others.
     """
-    boxes = {tuple((low[axis], high[axis]) for axis in (2, 0, 1)) for low, high in blocks}
-    return sorted(Block(*zip(x, y, z)) for z, x, y in _joined_boxes(boxes))
+    axis, other_axes = axes[0], axes[1:]
+    if not other_axes:
+        return _joined_in_line(blocks, axis)
 
-
-def _joined_boxes(boxes):
-    """Joins boxes that have a (first, last) pair for each axis, however many axes that is."""
-    if boxes <= {()}:
-        return boxes
-
-    # The cross-section can only change where a box begins or ends on the first axis.
-    cuts = sorted({cut for (first, last), *_ in boxes for cut in (first, last + 1)})
+    # The cross-section can only change where a block begins or ends. Each is flattened to 0 on this
+    # axis, so that it can be compared with the next.
+    cuts = sorted({cut for low, high in blocks for cut in (low[axis], high[axis] + 1)})
     sections = [set() for _ in cuts]
-    for (first, last), *rest in boxes:
-        for section in sections[bisect_left(cuts, first) : bisect_left(cuts, last + 1)]:
-            section.add(tuple(rest))
+    for block in blocks:
+        flat = _with_ends(block, axis, 0, 0)
+        for section in sections[bisect_left(cuts, block.low[axis]) : bisect_left(cuts, block.high[axis] + 1)]:
+            section.add(flat)
 
     # Each piece of a cross-section goes on for as long as the next ones have it too.
     joined, starts = set(), {}
     for cut, section in zip(cuts, sections):
-        pieces = _joined_boxes(section)
-        joined.update(((start, cut - 1), *piece) for piece, start in starts.items() if piece not in pieces)
+        pieces = _joined(section, other_axes)
+        joined.update(
+            _with_ends(piece, axis, start, cut - 1) for piece, start in starts.items() if piece not in pieces
+        )
         starts = {piece: starts.get(piece, cut) for piece in pieces}
     return joined
+
+
+def _joined_in_line(blocks, axis):
+    """Joins the blocks that touch or overlap. They differ only along this axis, so that's how they sort."""
+    runs = []
+    for block in sorted(blocks):
+        if runs and block.low[axis] <= runs[-1].high[axis] + 1:
+            runs[-1] = Block(runs[-1].low, max(runs[-1].high, block.high))
+        else:
+            runs.append(block)
+    return set(runs)
+
+
+def _with_ends(block, axis, first, last):
+    """Returns the block with these ends on one axis."""
+    low, high = list(block.low), list(block.high)
+    low[axis], high[axis] = first, last
+    return Block(tuple(low), tuple(high))
 
 
 def _lines_by_keyword(text):
