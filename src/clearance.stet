@@ -1,21 +1,14 @@
 // Measures how near the fingers come to what they mustn't meet.
 //
-// A gap is the distance between two voxels' nearest surfaces, so neighbors have a gap of 0. Gaps
-// are kept squared and in voxels, which makes them whole numbers, and makes ties exact.
-import ./contact { is_forbidden }
-import ./grid { Cell, Run, Solid, Sweep, Voxel, is_in }
-
-pub type SquaredGap = Int where it >= 0
-
-spec fn square(n: Int) -> Int { n * n }
-
-spec fn voxels_between(a: Int, b: Int) -> Int { max((a - b).abs() - 1, 0) }
-
-pub spec fn gap_between(a: Voxel, b: Voxel) -> Int {
-  square(voxels_between(a.x, b.x))
-    + square(voxels_between(a.y, b.y))
-    + square(voxels_between(a.z, b.z))
+// The search keeps the narrowest gap that it has found so far. That gap rules out any two voxels
+// that are no nearer to each other, so the search can skip them. Until there's one, the gap is
+// none, which rules out nothing.
+import ./blocks {
+  Block, SquaredGap, block_around, gap_between, holds, is_covered, square, squared_gap_between,
+  voxels_between,
 }
+import ./contact { is_forbidden }
+import ./grid { Cell, Solid, Sweep, Voxel, is_in }
 
 // A swept voxel, and a voxel that it mustn't meet at that step.
 pub data Gap { step: Size, swept: Voxel, occupied: Voxel, squared: SquaredGap }
@@ -31,78 +24,50 @@ pub spec fn is_narrowest(cell: Cell, sweep: Sweep, gap: Gap?) -> Bool {
   every step, voxels in sweep.steps {
     every swept in voxels {
       every occupied: Voxel {
-        if is_forbidden(cell, sweep, step, occupied) { is_at_most(gap, swept, occupied) }
+        if is_forbidden(cell, sweep, step, occupied) { rules_out_pair(gap, swept, occupied) }
       }
     }
   }
 }
 
-spec fn is_at_most(gap: Gap?, swept: Voxel, occupied: Voxel) -> Bool {
+spec fn rules_out_pair(gap: Gap?, swept: Voxel, occupied: Voxel) -> Bool {
   gap is some(found) and found.squared <= gap_between(swept, occupied)
+}
+
+// Says that `occupied` is too far from every voxel that could be swept in the block.
+spec fn rules_out_occupied(gap: Gap?, around: Block, occupied: Voxel) -> Bool {
+  every swept: Voxel {
+    if holds(around, swept) { rules_out_pair(gap, swept, occupied) }
+  }
+}
+
+// Says that `swept` is too far from every occupied voxel.
+spec fn rules_out_swept(gap: Gap?, swept: Voxel, is_occupied: fn(Voxel) -> Bool) -> Bool {
+  every occupied: Voxel {
+    if is_occupied(occupied) { rules_out_pair(gap, swept, occupied) }
+  }
 }
 
 spec fn is_no_wider(gap: Gap?, other: Gap?) -> Bool {
   if other is some(wider) { gap is some(found) and found.squared <= wider.squared } else { true }
 }
 
-// The voxels from one corner to the other, inclusive.
-data Block { low: Voxel, high: Voxel } where low.x <= high.x and low.y <= high.y and low.z <= high.z
-
-spec fn holds(block: Block, voxel: Voxel) -> Bool {
-  block.low.x <= voxel.x <= block.high.x
-    and block.low.y <= voxel.y <= block.high.y
-    and block.low.z <= voxel.z <= block.high.z
+// Says that the gap is the true one from one of this step's voxels to an occupied one.
+spec fn is_measured_in(
+  gap: Gap?,
+  step: Size,
+  voxels: [Voxel],
+  is_occupied: fn(Voxel) -> Bool,
+) -> Bool {
+  gap is some(found)
+    and found.step == step
+    and voxels.has(found.swept)
+    and is_occupied(found.occupied)
+    and found.squared == gap_between(found.swept, found.occupied)
 }
 
-spec fn is_covered(blocks: [Block], voxel: Voxel) -> Bool {
-  any block in blocks { holds(block, voxel) }
-}
-
-fn block_around(voxels: [Voxel]) -> Block {
-  require not voxels.is_empty()
-  claim every voxel in voxels { holds(result, voxel) }
-
-  var low = voxels[0], high = voxels[0]
-  for voxel in voxels {
-    low = Voxel { x: min(low.x, voxel.x), y: min(low.y, voxel.y), z: min(low.z, voxel.z) }
-    high = Voxel { x: max(high.x, voxel.x), y: max(high.y, voxel.y), z: max(high.z, voxel.z) }
-  }
-
-  Block { low, high }
-}
-
-fn Block.nearest_to(self, voxel: Voxel) -> Voxel {
-  Voxel {
-    x: voxel.x.clamp(@low.x, @high.x),
-    y: voxel.y.clamp(@low.y, @high.y),
-    z: voxel.z.clamp(@low.z, @high.z),
-  }
-}
-
-fn squared_gap(a: Int, b: Int) -> SquaredGap {
-  claim result == square(voxels_between(a, b))
-
-  between = max((a - b).abs() - 1, 0)
-  between * between
-}
-
-fn squared_gap_between(a: Voxel, b: Voxel) -> SquaredGap {
-  squared_gap(a.x, b.x) + squared_gap(a.y, b.y) + squared_gap(a.z, b.z)
-}
-
-// Returns a voxel of `block` that's as near to `other` as any, and the gap between them.
-fn nearest_in(block: Block, other: Block) -> (Voxel, SquaredGap) {
-  claim holds(block, result.0)
-  claim if other.low == other.high { result.1 == gap_between(other.low, result.0) }
-  claim every a: Voxel {
-    every b: Voxel {
-      if holds(other, a) and holds(block, b) { result.1 <= gap_between(a, b) }
-    }
-  }
-
-  to = block.nearest_to(other.low)
-  from = other.nearest_to(to)
-  (to, squared_gap_between(from, to))
+fn is_narrower(squared: SquaredGap, other: Gap?) -> Bool {
+  other is not some(gap) or squared < gap.squared
 }
 
 // Returns the indexes below `size` that are near enough to `low..=high` to have a narrower gap.
@@ -120,13 +85,6 @@ fn window(low: Int, high: Int, size: Size, narrowest: Gap?) -> (Int, Int) {
   (max(low - reach, 0), min(high + reach + 1, size))
 }
 
-// Says that no voxel of the block is nearer to `occupied` than the gap.
-spec fn is_out_of_reach(gap: Gap?, around: Block, occupied: Voxel) -> Bool {
-  every swept: Voxel {
-    if holds(around, swept) { is_at_most(gap, swept, occupied) }
-  }
-}
-
 // Returns the solid's runs that are nearer to `around` than the gap.
 fn runs_near(solid: Solid, around: Block, known: Gap?) -> List<Block> {
   claim every voxel: Voxel {
@@ -135,7 +93,7 @@ fn runs_near(solid: Solid, around: Block, known: Gap?) -> List<Block> {
 
   claim every voxel: Voxel {
     if is_in(solid, voxel) {
-      is_covered(result, voxel) or is_out_of_reach(known, around, voxel)
+      is_covered(result, voxel) or rules_out_occupied(known, around, voxel)
     }
   }
 
@@ -144,7 +102,7 @@ fn runs_near(solid: Solid, around: Block, known: Gap?) -> List<Block> {
   for z in low_z..high_z {
     invariant every other: Voxel {
       if is_in(solid, other) and low_z <= other.z < z {
-        is_covered(runs, other) or is_out_of_reach(known, around, other)
+        is_covered(runs, other) or rules_out_occupied(known, around, other)
       }
     }
 
@@ -155,19 +113,20 @@ fn runs_near(solid: Solid, around: Block, known: Gap?) -> List<Block> {
       invariant every other: Voxel {
         if is_covered(before_layer, other)
             or (is_in(solid, other) and other.z == z and low_y <= other.y < y) {
-          is_covered(runs, other) or is_out_of_reach(known, around, other)
+          is_covered(runs, other) or rules_out_occupied(known, around, other)
         }
       }
 
       for at, run in layer[y] {
         invariant every done in layer[y][..at] {
           every x in done.first..=done.last {
-            is_covered(runs, Voxel { x, y, z }) or is_out_of_reach(known, around, Voxel { x, y, z })
+            is_covered(runs, Voxel { x, y, z })
+              or rules_out_occupied(known, around, Voxel { x, y, z })
           }
         }
 
         block = Block { low: Voxel { x: run.first, y, z }, high: Voxel { x: run.last, y, z } }
-        if is_narrower(nearest_in(block, around).1, known) { runs.push(block) }
+        if is_narrower(block.squared_gap_to(around), known) { runs.push(block) }
       }
     }
   }
@@ -175,30 +134,18 @@ fn runs_near(solid: Solid, around: Block, known: Gap?) -> List<Block> {
   runs
 }
 
-// Says that no voxel of the blocks is nearer to `swept` than the gap.
-spec fn is_bound(gap: Gap?, swept: Voxel, blocks: [Block]) -> Bool {
-  every occupied: Voxel {
-    if is_covered(blocks, occupied) { is_at_most(gap, swept, occupied) }
-  }
-}
-
-spec fn is_between(gap: Gap?, step: Size, voxels: [Voxel], blocks: [Block]) -> Bool {
-  gap is some(found)
-    and found.step == step
-    and voxels.has(found.swept)
-    and is_covered(blocks, found.occupied)
-    and found.squared == gap_between(found.swept, found.occupied)
-}
-
 // Returns the narrowest gap from the voxels to the blocks, or `known` if none is narrower.
 //
 // It measures from the middle voxel, drops the blocks that are too far from all of the voxels to do
 // better, and searches each half. A step's voxels are in order, so a half is smaller in space too,
 // and most halves have no blocks left.
-fn search(known: Gap?, step: Size, voxels: [Voxel], blocks: [Block]) -> Gap? {
+fn narrowest_to_blocks(known: Gap?, step: Size, voxels: [Voxel], blocks: [Block]) -> Gap? {
   claim is_no_wider(result, known)
-  claim every swept in voxels { is_bound(result, swept, blocks) }
-  claim result == known or is_between(result, step, voxels, blocks)
+  claim every swept in voxels {
+    rules_out_swept(result, swept, voxel => is_covered(blocks, voxel))
+  }
+
+  claim result == known or is_measured_in(result, step, voxels, voxel => is_covered(blocks, voxel))
 
   if voxels.is_empty() or blocks.is_empty() { return known }
 
@@ -206,46 +153,33 @@ fn search(known: Gap?, step: Size, voxels: [Voxel], blocks: [Block]) -> Gap? {
   middle = voxels.size / 2
   swept = voxels[middle]
   for at, block in blocks {
-    invariant is_bound(narrowest, swept, blocks[..at])
+    invariant rules_out_swept(narrowest, swept, voxel => is_covered(blocks[..at], voxel))
 
-    (occupied, squared) = nearest_in(block, Block { low: swept, high: swept })
+    occupied = block.nearest_to(swept)
+    squared = squared_gap_between(swept, occupied)
     if is_narrower(squared, narrowest) { narrowest = Gap { step, swept, occupied, squared } }
   }
 
   around = block_around(voxels)
-  near = blocks.filter(block => is_narrower(nearest_in(block, around).1, narrowest))
+  near = blocks.filter(block => is_narrower(block.squared_gap_to(around), narrowest))
   prove every occupied: Voxel {
     if is_covered(blocks, occupied) {
-      is_covered(near, occupied) or is_out_of_reach(narrowest, around, occupied)
+      is_covered(near, occupied) or rules_out_occupied(narrowest, around, occupied)
     }
   }
 
-  narrowest = search(narrowest, step, voxels[..middle], near)
-  search(narrowest, step, voxels[middle + 1..], near)
-}
-
-fn is_narrower(squared: SquaredGap, other: Gap?) -> Bool {
-  other is not some(gap) or squared < gap.squared
+  narrowest = narrowest_to_blocks(narrowest, step, voxels[..middle], near)
+  narrowest_to_blocks(narrowest, step, voxels[middle + 1..], near)
 }
 
 // Returns the narrowest gap from the voxels to the solid, or `known` if none is narrower.
-fn narrow(known: Gap?, step: Size, voxels: [Voxel], solid: Solid) -> Gap? {
+fn narrowest_to_solid(known: Gap?, step: Size, voxels: [Voxel], solid: Solid) -> Gap? {
   claim is_no_wider(result, known)
-  claim every swept in voxels {
-    every occupied: Voxel {
-      if is_in(solid, occupied) { is_at_most(result, swept, occupied) }
-    }
-  }
-
-  claim result == known
-    or (result is some(gap)
-      and gap.step == step
-      and voxels.has(gap.swept)
-      and is_in(solid, gap.occupied)
-      and gap.squared == gap_between(gap.swept, gap.occupied))
+  claim every swept in voxels { rules_out_swept(result, swept, voxel => is_in(solid, voxel)) }
+  claim result == known or is_measured_in(result, step, voxels, voxel => is_in(solid, voxel))
 
   if voxels.is_empty() { return known }
-  search(known, step, voxels, runs_near(solid, block_around(voxels), known))
+  narrowest_to_blocks(known, step, voxels, runs_near(solid, block_around(voxels), known))
 }
 
 // Returns some gap from the open fingers to where they grip the part, which takes no search.
@@ -266,8 +200,11 @@ pub fn narrowest_gap(cell: Cell, sweep: Sweep) -> Gap? {
   // A narrow gap makes each later search small, and the last steps are usually the nearest.
   var narrowest = gap_to_grip(cell, sweep)
   for step, voxels in reverse sweep.steps {
-    if step != sweep.closing_step() { narrowest = narrow(narrowest, step, voxels, cell.part) }
-    narrowest = narrow(narrowest, step, voxels, cell.fixture)
+    if step != sweep.closing_step() {
+      narrowest = narrowest_to_solid(narrowest, step, voxels, cell.part)
+    }
+
+    narrowest = narrowest_to_solid(narrowest, step, voxels, cell.fixture)
   }
 
   narrowest

@@ -1,5 +1,5 @@
 // Writes the ranking, and the reason for each grasp that isn't in it.
-import ./clearance { SquaredGap }
+import ./blocks { SquaredGap }
 import ./contact { Contact }
 import ./grip { Miss }
 import ./verdicts { Verdict, rank }

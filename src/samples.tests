@@ -2,7 +2,8 @@
 import codec
 import grants
 import sha256
-import ./clearance { Gap, SquaredGap }
+import ./blocks { SquaredGap }
+import ./clearance { Gap }
 import ./grid { Cell, Fingers, Run, Solid, Sweep, Voxel }
 import ./model { Scene }
 import ./verdicts { Verdict }

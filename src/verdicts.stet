@@ -1,5 +1,6 @@
 // Judges each grasp by its sweep, and ranks the usable ones.
-import ./clearance { Gap, SquaredGap, is_narrowest, is_real_gap, narrowest_gap }
+import ./blocks { SquaredGap }
+import ./clearance { Gap, is_narrowest, is_real_gap, narrowest_gap }
 import ./contact { Contact, first_contact, is_clear, is_first_contact }
 import ./grid { Cell, Sweep, has_voxels, is_in }
 import ./grip { Miss, find_miss, has_grip, is_real_miss }
