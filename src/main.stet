@@ -9,6 +9,7 @@ import reopen
 import sha256
 import system
 import tasks
+import ./grasp_file
 import ./grasps { Grasp }
 import ./model { Scene }
 import ./repeats
@@ -45,15 +46,16 @@ fn say(message: Str) { Log.line("sweepcheck: {system.unquoted_line(message)}") }
 
 fn read_grasps(file: cli.File) -> List<Grasp> {
   claim if succeeds {
-    last io.read_text returned contents
-      and any grasps.parse(text) returned parsed { text == contents and identical(parsed, result) }
+    last io.read_text returned contents and any grasp_file.parse(text) returned parsed {
+      text == contents and identical(parsed, result)
+    }
   }
 
   text = io.read_text(file.path()) catch e { fail bad_input("{e.unquoted()}") }
   {
     // These come first, since a misspelled column may be the cause of a mistake.
-    for column in grasps.ignored_columns(text) { say("{file}: ignoring the column {column}") }
-    grasps.parse(text)
+    for column in grasp_file.ignored_columns(text) { say("{file}: ignoring the column {column}") }
+    grasp_file.parse(text)
   } catch e {
     fail bad_input("{file}: {e}")
   }

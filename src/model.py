@@ -50,10 +50,9 @@ class Scene:
         return Loaded.valid(Layout(grid.voxel_mm, bounds, target, cell, grid.has_symmetric_finger()))
 
     def sweep(self, grasp, _bounds, _voxel_mm):
-        direction = (grasp.dx, grasp.dy, grasp.dz)
         swept = swept_volume.sweep(
             self.grid,
-            direction,
+            _triple(grasp.approach),
             grasp.standoff,
             grasp.opening,
             grip_point_mm=_triple(grasp.pose.grip_point),

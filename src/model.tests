@@ -7,7 +7,7 @@ import ./samples { at, cell_of, open_scene, sweep_of }
 const bounds = Bounds { x: 81, y: 81, z: 60 }
 
 fn from_above(standoff: F64 = 6.0) -> Grasp {
-  Grasp { name: "top", dx: 0.0, dy: 0.0, dz: -1.0, standoff, opening: 30.0 }
+  Grasp { name: "top", approach: Vector { x: 0.0, y: 0.0, z: -1.0 }, standoff, opening: 30.0 }
 }
 
 test "the model loads the cell from its file" {

@@ -14,8 +14,8 @@ fn has_odd_half_turns(grasp: Grasp) -> Bool { half_turns(grasp).floor_mod(2.0) =
 fn rest_of_roll(grasp: Grasp) -> F64 { grasp.pose.roll - 180.0 * half_turns(grasp) }
 
 spec fn have_same_numbers(a: Grasp, b: Grasp) -> Bool {
-  (a.dx, a.dy, a.dz, a.standoff, a.opening, a.pose.grip_point)
-      == (b.dx, b.dy, b.dz, b.standoff, b.opening, b.pose.grip_point)
+  (a.approach, a.standoff, a.opening, a.pose.grip_point)
+      == (b.approach, b.standoff, b.opening, b.pose.grip_point)
     and match (a.pose.jaw, b.pose.jaw) {
       (none, none) => true
       (some(u), some(v)) => u == v or (-u.x, -u.y, -u.z) == (v.x, v.y, v.z)
@@ -30,9 +30,7 @@ fn are_opposite(a: Vector?, b: Vector?) -> Bool {
 fn are_alike_but_for_roll(a: Grasp, b: Grasp) -> Bool {
   claim result == have_same_numbers(a, b)
 
-  a.dx == b.dx
-    and a.dy == b.dy
-    and a.dz == b.dz
+  a.approach == b.approach
     and a.standoff == b.standoff
     and a.opening == b.opening
     and a.pose.grip_point == b.pose.grip_point
@@ -44,15 +42,16 @@ pub type Group = List<u64>
 
 fn magnitude(number: F64) -> u64 { number.abs().bits() }
 
-fn magnitudes(x: F64, y: F64, z: F64) -> List<u64> { [magnitude(x), magnitude(y), magnitude(z)] }
+fn magnitudes(vector: Vector) -> List<u64> {
+  [magnitude(vector.x), magnitude(vector.y), magnitude(vector.z)]
+}
 
 pub fn group_of(grasp: Grasp) -> Group {
-  point = grasp.pose.grip_point
   jaw = grasp.pose.jaw else Vector { x: 0.0, y: 0.0, z: 0.0 }
-  magnitudes(grasp.dx, grasp.dy, grasp.dz)
+  magnitudes(grasp.approach)
     + [magnitude(grasp.standoff), magnitude(grasp.opening)]
-    + magnitudes(point.x, point.y, point.z)
-    + magnitudes(jaw.x, jaw.y, jaw.z)
+    + magnitudes(grasp.pose.grip_point)
+    + magnitudes(jaw)
 }
 
 fn is_repeat(grasp: Grasp, earlier: Grasp) -> Bool {

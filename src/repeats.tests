@@ -1,5 +1,5 @@
 import ./contact { Contact }
-import ./grasps as grasp_file
+import ./grasp_file
 import ./samples { at, usable }
 
 // Each row has dx, dy, dz, standoff, opening, x, y, z, jx, jy, jz and roll.

@@ -1,6 +1,6 @@
 import glue
 import sim
-import ./grasps as grasp_file
+import ./grasp_file
 import ./model { Bounds, VoxelLength }
 import ./samples { at, header, open_scene, sweep_of }
 

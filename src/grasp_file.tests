@@ -1,3 +1,4 @@
+import ./pose { Pose }
 import ./samples { header }
 
 fn refusal(text: Str) -> Text {
@@ -8,8 +9,18 @@ fn refusal(text: Str) -> Text {
 test "grasps are read in order, with columns found by name" {
   text = "opening, standoff, dz, dy, dx, name, note\r\n40, 12.5, -1, 0, 0.5, top,\r\n\r\n0,0,0,2,0,side,new"
   expect parse(text) == [
-    Grasp { name: "top", dx: 0.5, dy: 0.0, dz: -1.0, standoff: 12.5, opening: 40.0 },
-    Grasp { name: "side", dx: 0.0, dy: 2.0, dz: 0.0, standoff: 0.0, opening: 0.0 },
+    Grasp {
+      name: "top",
+      approach: Vector { x: 0.5, y: 0.0, z: -1.0 },
+      standoff: 12.5,
+      opening: 40.0,
+    },
+    Grasp {
+      name: "side",
+      approach: Vector { x: 0.0, y: 2.0, z: 0.0 },
+      standoff: 0.0,
+      opening: 0.0,
+    },
   ]
 }
 
