@@ -21,8 +21,9 @@ RESTING = 1e-4 + 1e-11
 # A finger goes on this far after it first sweeps the part, so it also meets what's flush with it.
 PRESS = 1e-4
 
-# In floating point, 2.1 / 0.7 is just over 3, and that isn't a fourth move.
-ROUNDING = 1e-9
+# In floating point, 2.1 / 0.7 is just over 3, and that isn't a fourth move. This has to equal
+# `step_rounding` in src/model.stet, where the command counts the steps for itself.
+STEP_ROUNDING = 1e-9
 
 # An approach within this many radians of vertical has its jaws along x. A direction that comes from
 # an angle is seldom exactly vertical, and its rounding mustn't choose which way the jaws close.
@@ -134,7 +135,7 @@ def _box_of(block):
 
 def _count_moves(start):
     """Returns how many moves it takes from `start` to 0. Each is one voxel's length, or what's left."""
-    return math.ceil(start - ROUNDING)
+    return math.ceil(start - STEP_ROUNDING)
 
 
 def _move(start, number):

@@ -1,5 +1,6 @@
 // Reads the candidate grasps, which are the rows of a CSV file.
 import csv
+import ./checks
 import ./grasps { Grasp, Millimeters, Name }
 import ./pose { Component, Vector }
 
@@ -15,21 +16,13 @@ data RequiredCells {
 
 RequiredCells is csv.Csv
 
-pub type Invalid =
-  | wrong_case(column: Text, spelling: Text)
-  | no_grasps
-  | no_direction(line: Size)
-  | no_jaw_direction(line: Size)
-  | repeated_name(line: Size)
+pub type Invalid = wrong_case(column: Text, spelling: Text) | no_grasps
 
 pub Invalid is Shown {
   fn text(self) -> Text {
     match self {
       :wrong_case(column, spelling) => "{column}: this column has to be spelled {spelling}"
       :no_grasps => "there are no grasps"
-      :no_direction(line) => "dx, dy and dz can't all be 0, on line {line}"
-      :no_jaw_direction(line) => "jx, jy and jz can't all be 0, or be less than 1 degree from the line of the approach, on line {line}"
-      :repeated_name(line) => "name: an earlier grasp has it too, on line {line}"
     }
   }
 }
@@ -88,15 +81,9 @@ fn read_grasp(row: csv.Reader) -> Grasp {
   }
 
   approach = Vector { x: cells.dx, y: cells.dy, z: cells.dz }
-  if approach.x == 0.0 and approach.y == 0.0 and approach.z == 0.0 {
-    fail Invalid.no_direction(row.line)
-  }
-
+  checks.check_approach(approach, row.line)
   given = pose.read_pose(row)
-  if given.jaw is some(jaw) and not pose.is_across(jaw, approach) {
-    fail Invalid.no_jaw_direction(row.line)
-  }
-
+  checks.check_jaw(given.jaw, approach, row.line)
   Grasp {
     name: cells.name,
     approach,
@@ -138,7 +125,7 @@ pub fn parse(text: Str) -> List<Grasp> {
     invariant reader.remaining() == after_rows(text, grasps.size + 1)
 
     grasp = read_grasp(reader)
-    if names.has(grasp.name) { fail Invalid.repeated_name(reader.line) }
+    checks.check_name(grasp.name, names, reader.line)
     names.add(grasp.name)
     grasps.push(grasp)
   }

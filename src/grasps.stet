@@ -1,4 +1,4 @@
-// A candidate grasp. grasp_file.stet reads them.
+// A candidate grasp. grasp_file.stet reads them, and checks.stet says which can be judged.
 import ./pose { Pose, Vector }
 
 pub type Name = Text where is_printable(it), "can't be blank or have control characters"

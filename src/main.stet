@@ -9,6 +9,7 @@ import reopen
 import sha256
 import system
 import tasks
+import ./checks
 import ./grasp_file
 import ./grasps { Grasp }
 import ./model { Scene }
@@ -109,7 +110,7 @@ fn run(options: Options) {
 
   // No grasp is judged at a point outside the grid.
   claim before survey.judge_all(_, layout, judged, _) {
-    every grasp in judged { model.has_grip_point_inside(grasp, layout) }
+    every grasp in judged { checks.has_grip_point_inside(grasp, layout) }
   }
 
   // Without the option, every grasp is swept.
@@ -133,14 +134,8 @@ fn run(options: Options) {
     }
   }
 
-  for grasp in candidates {
-    if not model.has_countable_steps(grasp, layout.voxel_mm) {
-      fail bad_input("{options.grasps}: {grasp.name}: the standoff is over a million voxels")
-    }
-
-    if not model.has_grip_point_inside(grasp, layout) {
-      fail bad_input("{options.grasps}: {grasp.name}: the grip point is outside the grid")
-    }
+  checks.check_against_layout(candidates, layout) catch e {
+    fail bad_input("{options.grasps}: {e}")
   }
 
   verdicts = survey.judge_all(scene, layout, candidates, options.repeats) catch unswept {

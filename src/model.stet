@@ -70,33 +70,16 @@ fn closes_both_fingers(sweep: Sweep) -> Bool {
     and sweep.closing_fingers.any(fingers => fingers is :second | :both)
 }
 
-// In floating point, 2.1 / 0.7 is just over 3, and that isn't a fourth move.
-const rounding = 1e-9
+// In floating point, 2.1 / 0.7 is just over 3, and that isn't a fourth move. This has to equal
+// STEP_ROUNDING in model/swept_volume.py, or the model's count of some sweeps' steps would be
+// refused. Each side has its own, so that one checks the other.
+pub const step_rounding = 1e-9
 
 // Says that the sweep has its start, a move for each voxel's length of the standoff, and the
 // closing. `standoff` is in voxels.
 pub fn has_every_step(sweep: Sweep, standoff: F64) -> Bool {
-  moves = (standoff - rounding).ceil()
+  moves = (standoff - step_rounding).ceil()
   F64(sweep.steps.size) == moves + 2.0
-}
-
-// Much past a million voxels, a float's own error is more than `rounding`, and steps can't be
-// counted.
-pub fn has_countable_steps(grasp: Grasp, voxel_mm: VoxelLength) -> Bool {
-  grasp.standoff / voxel_mm <= 1e6 + rounding
-}
-
-// A point on the grid's outer face is inside, even if dividing by the voxel's length rounds it out.
-pub fn has_grip_point_inside(grasp: Grasp, layout: Layout) -> Bool {
-  point = grasp.pose.grip_point
-  is_within(point.x / layout.voxel_mm, layout.target.x, layout.bounds.x)
-    and is_within(point.y / layout.voxel_mm, layout.target.y, layout.bounds.y)
-    and is_within(point.z / layout.voxel_mm, layout.target.z, layout.bounds.z)
-}
-
-// `offset` is in voxels from the center of `target`, in a line of `size` voxels.
-fn is_within(offset: F64, target: Int, size: Size) -> Bool {
-  -rounding <= F64(target) + 0.5 + offset <= F64(size) + rounding
 }
 
 fn Bounds.has(self, voxel: Voxel) -> Bool {

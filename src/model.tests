@@ -1,14 +1,9 @@
 import sim
 import tasks
 import ./grid { Fingers }
-import ./pose { Pose, Vector }
-import ./samples { at, cell_of, open_scene, sweep_of }
+import ./samples { at, cell_of, from_above, open_scene, sweep_of }
 
 const bounds = Bounds { x: 81, y: 81, z: 60 }
-
-fn from_above(standoff: F64 = 6.0) -> Grasp {
-  Grasp { name: "top", approach: Vector { x: 0.0, y: 0.0, z: -1.0 }, standoff, opening: 30.0 }
-}
 
 test "the model loads the cell from its file" {
   :ok(:valid(layout)) = open_scene().layout() else panic("the sample is valid")
@@ -131,23 +126,4 @@ test "a target outside the grid is stopped" {
   layout = Layout { voxel_mm: 1.0, bounds, target, cell: cell_of([at(0)], []) }
   Model.layout.answer_next(:ok(:valid(layout)))
   expect tasks.isolated(() => scene.layout()) fails tasks.StopReport { .. }
-}
-
-type Hundredths = Int where 1 <= it <= 1000
-
-// The lengths are whole thousandths of a millimeter, so each is the float that a file would give.
-test "a grip point on any face of the grid is inside, and one just past it isn't" (
-  voxel: Hundredths,
-) {
-  cell = cell_of([at(0)], [])
-  grid = Bounds { x: 81, y: 70, z: 60 }
-  layout = Layout { voxel_mm: F64(voxel) / 100.0, bounds: grid, target: at(30, 3, 59), cell }
-  for (axis, half_voxels) in [(0, -61), (0, 101), (1, -7), (1, 133), (2, -119), (2, 1)] {
-    for past in [0, 1] {
-      var mm = [0.0, 0.0, 0.0]
-      mm[axis] = F64(half_voxels * voxel * 5 + past * half_voxels.sign()) / 1000.0
-      pose = Pose { grip_point: Vector { x: mm[0], y: mm[1], z: mm[2] } }
-      expect has_grip_point_inside(Grasp { ..from_above(), pose }, layout) == (past == 0)
-    }
-  }
 }

@@ -16,29 +16,6 @@ pub data Pose {
   roll: Component = 0.0,
 }
 
-const min_jaw_degrees = 1.0
-
-// A jaw direction that's worked out to be at just that angle mustn't be refused for its rounding.
-const rounding_degrees = 1e-12
-
-// Says whether the jaw direction has enough that's square to the approach to give it a way to
-// close.
-pub fn is_across(jaw: Vector, approach: Vector) -> Bool {
-  a = jaw.scaled_to_one() else return false
-  b = approach.scaled_to_one() else return false
-  across = (a.y * b.z - a.z * b.y).hypot(a.z * b.x - a.x * b.z).hypot(a.x * b.y - a.y * b.x)
-  along = (a.x * b.x + a.y * b.y + a.z * b.z).abs()
-  across.atan2(along).to_degrees() >= min_jaw_degrees - rounding_degrees
-}
-
-// Makes the largest part 1 or -1, so that a huge or tiny vector can be multiplied. Returns none if
-// it's all 0.
-fn Vector.scaled_to_one(self) -> Vector? {
-  largest = max(@x.abs(), max(@y.abs(), @z.abs()))
-  if largest == 0.0 { return none }
-  Vector { x: @x / largest, y: @y / largest, z: @z / largest }
-}
-
 // The columns of a Vector, which are given together or not at all.
 data Group { x: Text, y: Text, z: Text }
 

@@ -1,11 +1,13 @@
-// The cells, sweeps and verdicts that the other tests share.
+// The cells, grasps, sweeps and verdicts that the other tests share.
 import codec
 import grants
 import sha256
 import ./blocks { SquaredGap }
 import ./clearance { Gap }
+import ./grasps { Grasp }
 import ./grid { Cell, Fingers, Run, Solid, Sweep, Voxel }
 import ./model { Scene }
+import ./pose { Vector }
 import ./verdicts { Verdict }
 
 pub const cell_file: [u8] = embed "../testdata/cell.txt"
@@ -39,6 +41,10 @@ pub fn cell_of(part: [Voxel], fixture: [Voxel]) -> Cell {
 pub fn sweep_of(take steps: List<List<Voxel>>, leaves_grid: Bool = false) -> Sweep {
   closing_fingers = steps[steps.size - 1].map(_ => Fingers.both)
   Sweep { steps, closing_fingers, leaves_grid }
+}
+
+pub fn from_above(standoff: F64 = 6.0) -> Grasp {
+  Grasp { name: "top", approach: Vector { x: 0.0, y: 0.0, z: -1.0 }, standoff, opening: 30.0 }
 }
 
 // `x` is where the gap is.
