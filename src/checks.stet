@@ -38,6 +38,10 @@ pub fn check_name(name: Str, earlier_names: Set<Text>, line: Size) {
 }
 
 pub fn check_against_layout(grasps: [Grasp], layout: Layout) {
+  claim succeeds == every grasp in grasps {
+    has_countable_steps(grasp, layout.voxel_mm) and has_grip_point_inside(grasp, layout)
+  }
+
   for grasp in grasps {
     if not has_countable_steps(grasp, layout.voxel_mm) { fail Mistake.long_standoff(grasp.name) }
     if not has_grip_point_inside(grasp, layout) { fail Mistake.grip_point_outside(grasp.name) }

@@ -12,7 +12,8 @@ import tasks
 import ./checks
 import ./grasp_file
 import ./grasps { Grasp }
-import ./model { Scene }
+import ./grid { has_voxels }
+import ./model { Layout, Scene }
 import ./repeats
 import ./report
 import ./survey
@@ -42,6 +43,8 @@ table Problem | exit_code: u8 {
 data Failure { problem: Problem, messages: List<Text> }
 
 fn bad_input(take message: Text) -> Failure { Failure { problem: :bad_input, messages: [message] } }
+
+fn no_answer(take messages: List<Text>) -> Failure { Failure { problem: :no_answer, messages } }
 
 fn say(message: Str) { Log.line("sweepcheck: {system.unquoted_line(message)}") }
 
@@ -77,6 +80,38 @@ fn digest_of(file: cli.File) -> Text {
   codec.hex(sha256.sha256(contents))
 }
 
+fn open_scene(file: cli.File) -> Scene {
+  digest = digest_of(file)
+  reopen.after_crash(() => Scene.open(grants.readable(file.path()), digest))
+}
+
+fn load_layout(scene: Scene, file: cli.File) -> Layout {
+  survey.load(scene) catch e {
+    fail match e {
+      survey.InvalidCell(invalid) => bad_input("{file}: {invalid.message}")
+      survey.Trouble(trouble) => no_answer(["the model couldn't load {file}: {trouble}"])
+    }
+  }
+}
+
+fn check_grasps(candidates: [Grasp], layout: Layout, file: cli.File) {
+  checks.check_against_layout(candidates, layout) catch e { fail bad_input("{file}: {e}") }
+}
+
+fn judge_grasps(
+  scene: Scene,
+  layout: Layout,
+  candidates: [Grasp],
+  skips_twins: Bool,
+) -> List<Verdict> {
+  proved require has_voxels(layout.cell.part)
+
+  survey.judge_all(scene, layout, candidates, skips_twins) catch unswept {
+    lines = unswept.grasps.map(((name, trouble)) => "the model couldn't sweep {name}: {trouble}")
+    fail no_answer(lines + ["no grasps were ranked"])
+  }
+}
+
 fn originals_to_mark(options: Options, judged: [Grasp], verdicts: [Verdict]) -> List<Size?> {
   claim if options.repeats {
     result == repeats.find_originals(judged, verdicts)
@@ -88,6 +123,14 @@ fn originals_to_mark(options: Options, judged: [Grasp], verdicts: [Verdict]) -> 
   repeats.find_originals(judged, verdicts)
 }
 
+fn print_report(text: Str) {
+  io.write_stdout(text) catch e {
+    fail Failure { problem: :lost_output, messages: ["the report is incomplete: {e}"] }
+  }
+}
+
+// Each stage fails with a Failure that's already in the user's words. Their order decides which of
+// several mistakes is named.
 fn run(options: Options) {
   // All that's ever printed is the report on every grasp that was read, in the cell that was
   // loaded.
@@ -121,33 +164,14 @@ fn run(options: Options) {
   claim if succeeds { io.write_stdout returned _ }
 
   candidates = read_grasps(options.grasps)
-  digest = digest_of(options.cell)
-  scene = reopen.after_crash(() => Scene.open(grants.readable(options.cell.path()), digest))
-
-  layout = survey.load(scene) catch e {
-    fail match e {
-      survey.InvalidCell(invalid) => bad_input("{options.cell}: {invalid.message}")
-      survey.Trouble(trouble) => Failure {
-        problem: :no_answer,
-        messages: ["the model couldn't load {options.cell}: {trouble}"],
-      }
-    }
-  }
-
-  checks.check_against_layout(candidates, layout) catch e {
-    fail bad_input("{options.grasps}: {e}")
-  }
-
-  verdicts = survey.judge_all(scene, layout, candidates, options.repeats) catch unswept {
-    lines = unswept.grasps.map(((name, trouble)) => "the model couldn't sweep {name}: {trouble}")
-    fail Failure { problem: :no_answer, messages: lines + ["no grasps were ranked"] }
-  }
+  scene = open_scene(options.cell)
+  layout = load_layout(scene, options.cell)
+  check_grasps(candidates, layout, options.grasps)
+  verdicts = judge_grasps(scene, layout, candidates, options.repeats)
 
   names = candidates.map(grasp => grasp.name)
   originals = originals_to_mark(options, candidates, verdicts)
-  io.write_stdout(report.write(names, verdicts, originals, layout.voxel_mm)) catch e {
-    fail Failure { problem: :lost_output, messages: ["the report is incomplete: {e}"] }
-  }
+  print_report(report.write(names, verdicts, originals, layout.voxel_mm))
 }
 
 // Returns the exit code.
