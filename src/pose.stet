@@ -17,13 +17,13 @@ pub data Pose {
 }
 
 // The columns of a Vector, which are given together or not at all.
-data Group { x: Text, y: Text, z: Text }
+data VectorColumns { x: Text, y: Text, z: Text }
 
-const grip_point_columns = Group { x: "x", y: "y", z: "z" }
-const jaw_columns = Group { x: "jx", y: "jy", z: "jz" }
+const grip_point_columns = VectorColumns { x: "x", y: "y", z: "z" }
+const jaw_columns = VectorColumns { x: "jx", y: "jy", z: "jz" }
 const roll_column = "roll"
 
-fn Group.columns(self) -> List<Text> { [@x, @y, @z] }
+fn VectorColumns.columns(self) -> List<Text> { [@x, @y, @z] }
 
 pub fn columns() -> List<Text> {
   grip_point_columns.columns() + jaw_columns.columns() + [roll_column]
@@ -46,7 +46,7 @@ pub Invalid is Shown {
   }
 }
 
-fn Group.in_words(self) -> Text { "{@x}, {@y} and {@z}" }
+fn VectorColumns.in_words(self) -> Text { "{@x}, {@y} and {@z}" }
 
 pub fn check_header(names: [Text]) {
   claim succeeds
@@ -129,7 +129,7 @@ fn read_number(row: csv.Reader, column: Str) -> Component? {
   cell.to_float() else fail Invalid.not_a_number(column, row.line)
 }
 
-fn read_vector(row: csv.Reader, group: Group) -> Vector? {
+fn read_vector(row: csv.Reader, group: VectorColumns) -> Vector? {
   match (read_number(row, group.x), read_number(row, group.y), read_number(row, group.z)) {
     (none, none, none) => none
     (some(x), some(y), some(z)) => Vector { x, y, z }

@@ -1,10 +1,19 @@
-// Finds the grasps that repeat an earlier one.
+// Finds the grasps that repeat an earlier one, for `--repeats`. It uses four terms:
+// - A *repeat* has the same numbers as an earlier grasp, apart from half turns of its roll and a
+//   negated jaw direction. The rolls only have to match to within rounding. Its verdict can differ,
+//   as when a half turn swings a finger's lug around.
+// - A repeat's *original* is the first earlier grasp that it repeats and that has the same verdict.
+//   That's the one that its mark names.
+// - An *exact repeat* matches its original's roll with no rounding. That only shortens the search.
+// - *Twins* put the fingers in exactly the same places, so one sweep does for both. Their rolls
+//   match with no rounding, and they can be a half turn apart only if the finger is symmetric.
+//   Twins decide which sweeps are skipped, and have no say in the marks.
 import ./grasps { Grasp }
 import ./pose { Vector }
 import ./verdicts { Verdict, is_same, says_the_same }
 
 // This is a trillionth of a degree, and the most that reading two rolls as floats can add to it.
-const rounding_degrees = 1e-12 + 6e-14
+const roll_rounding_degrees = 1e-12 + 6e-14
 
 fn half_turns(grasp: Grasp) -> F64 { (grasp.pose.roll / 180.0).round_half_ceiling() }
 
@@ -37,8 +46,8 @@ fn are_alike_but_for_roll(a: Grasp, b: Grasp) -> Bool {
     and (a.pose.jaw == b.pose.jaw or are_opposite(a.pose.jaw, b.pose.jaw))
 }
 
-// Grasps that are alike but for their rolls are in one group, so a search needn't look in others.
-pub type Group = List<u64>
+// Grasps that are alike but for their rolls have the same key, so a search needn't look at others.
+type SearchKey = List<u64>
 
 fn magnitude(number: F64) -> u64 { number.abs().bits() }
 
@@ -46,7 +55,7 @@ fn magnitudes(vector: Vector) -> List<u64> {
   [magnitude(vector.x), magnitude(vector.y), magnitude(vector.z)]
 }
 
-pub fn group_of(grasp: Grasp) -> Group {
+fn search_key(grasp: Grasp) -> SearchKey {
   jaw = grasp.pose.jaw else Vector { x: 0.0, y: 0.0, z: 0.0 }
   magnitudes(grasp.approach)
     + [magnitude(grasp.standoff), magnitude(grasp.opening)]
@@ -59,10 +68,9 @@ fn is_repeat(grasp: Grasp, earlier: Grasp) -> Bool {
 
   if not are_alike_but_for_roll(grasp, earlier) { return false }
   apart = (rest_of_roll(grasp) - rest_of_roll(earlier)).abs()
-  apart <= rounding_degrees or 180.0 - apart <= rounding_degrees
+  apart <= roll_rounding_degrees or 180.0 - apart <= roll_rounding_degrees
 }
 
-// Says whether two grasps put the fingers in exactly the same places, so one sweep does for both.
 // This allows nothing for rounding, since the slightest turn can bring a finger into contact.
 pub fn are_twins(a: Grasp, b: Grasp, has_symmetric_finger: Bool) -> Bool {
   claim if result { have_same_numbers(a, b) }
@@ -77,6 +85,30 @@ pub fn are_twins(a: Grasp, b: Grasp, has_symmetric_finger: Bool) -> Bool {
   // Negating the jaw direction is a half turn too, so it undoes one.
   is_rolled_over = has_odd_half_turns(a) != has_odd_half_turns(b)
   has_symmetric_finger or is_rolled_over == (a.pose.jaw != b.pose.jaw)
+}
+
+pub data Judged { grasp: Grasp, verdict: Verdict }
+
+// The grasps that have been swept so far, whose verdicts their twins can take.
+pub type SweptGrasps { pub readonly by_key: Map<SearchKey, List<Judged>> }
+
+pub fn SweptGrasps.new() -> SweptGrasps { SweptGrasps { by_key: Map() } }
+
+pub fn SweptGrasps.add(edit self, grasp: Grasp, verdict: Verdict) {
+  @by_key.get_or_insert(search_key(grasp), []).push(Judged { grasp, verdict })
+}
+
+pub fn SweptGrasps.verdict_of_twin(self, grasp: Grasp, has_symmetric_finger: Bool) -> Verdict? {
+  claim if result is some(verdict) {
+    any _, entries in @by_key {
+      any entry in entries {
+        entry.verdict == verdict and are_twins(grasp, entry.grasp, has_symmetric_finger)
+      }
+    }
+  }
+
+  entries = try @by_key.get(search_key(grasp))
+  entries.first_where(entry => are_twins(grasp, entry.grasp, has_symmetric_finger))?.verdict
 }
 
 spec fn could_be_original(
@@ -97,15 +129,16 @@ spec fn is_original(grasps: [Grasp], verdicts: [Verdict], original: Size?, posit
     }
 }
 
-// Says that whatever repeats the later of these grasps also repeats the first.
+// Says that the later grasp is the first itself, or an exact repeat of it. So whatever repeats the
+// later one also repeats the first.
 spec fn stands_for(grasps: [Grasp], verdicts: [Verdict], first: Int, later: Int) -> Bool {
   first == later
     or (could_be_original(grasps, verdicts, first, later)
       and rest_of_roll(grasps[later]) == rest_of_roll(grasps[first]))
 }
 
-proof fn alike_share_a_group(a: Grasp, b: Grasp) {
-  claim if is_repeat(a, b) { group_of(a) == group_of(b) }
+proof fn repeats_share_a_key(a: Grasp, b: Grasp) {
+  claim if is_repeat(a, b) { search_key(a) == search_key(b) }
 }
 
 proof fn exact_repeats_chain(a: Grasp, b: Grasp, c: Grasp) {
@@ -114,8 +147,7 @@ proof fn exact_repeats_chain(a: Grasp, b: Grasp, c: Grasp) {
   }
 }
 
-// Returns each grasp's original, which is the first earlier grasp that it repeats and that has the
-// same verdict. A repeat's verdict can differ, as when a half turn swings a finger's lug around.
+// Returns the position of each grasp's original, if it has one.
 pub fn find_originals(grasps: [Grasp], verdicts: [Verdict]) -> List<Size?> {
   require grasps.size == verdicts.size
   claim result.size == grasps.size
@@ -130,23 +162,23 @@ pub fn find_originals(grasps: [Grasp], verdicts: [Verdict]) -> List<Size?> {
     }
   }
 
-  var originals = List<Size?>(), groups = Map<Group, List<Size>>()
+  var originals = List<Size?>(), by_key = Map<SearchKey, List<Size>>()
   for position, grasp in grasps {
     invariant originals.size == position
-    invariant every _, distinct in groups {
+    invariant every _, distinct in by_key {
       every at, earlier in distinct {
         earlier < position and every before in 0..at { distinct[before] < earlier }
       }
     }
 
     invariant every earlier in 0..position {
-      groups.get(group_of(grasps[earlier])) is some(distinct)
+      by_key.get(search_key(grasps[earlier])) is some(distinct)
         and any first in distinct { stands_for(grasps, verdicts, first, earlier) }
     }
 
     invariant every done, original in originals { is_original(grasps, verdicts, original, done) }
 
-    edit distinct = groups.get_or_insert(group_of(grasp), [])
+    edit distinct = by_key.get_or_insert(search_key(grasp), [])
     original: Size? = distinct.first_where(earlier => {
       is_repeat(grasp, grasps[earlier]) and is_same(verdicts[position], verdicts[earlier])
     })
@@ -158,7 +190,7 @@ pub fn find_originals(grasps: [Grasp], verdicts: [Verdict]) -> List<Size?> {
         }
       }
     } by {
-      alike_share_a_group(grasp, grasps[earlier])
+      repeats_share_a_key(grasp, grasps[earlier])
       prove every first in 0..position {
         if stands_for(grasps, verdicts, first, earlier)
             and could_be_original(grasps, verdicts, earlier, position) {

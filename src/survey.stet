@@ -3,7 +3,7 @@ import tasks
 import ./grasps { Grasp }
 import ./grid { Sweep, Voxel, has_voxels, is_in }
 import ./model { Layout, Model, Scene, fits, is_inside }
-import ./repeats { Group, are_twins, group_of }
+import ./repeats { SweptGrasps, are_twins }
 import ./verdicts { Verdict, is_right, judge }
 
 const max_attempts = 3
@@ -80,21 +80,6 @@ fn ask_for_sweep(scene: Scene, grasp: Grasp, layout: Layout) -> Sweep {
   })
 }
 
-data Swept { grasp: Grasp, verdict: Verdict }
-
-fn verdict_of_twin(swept: Map<Group, List<Swept>>, grasp: Grasp, layout: Layout) -> Verdict? {
-  claim if result is some(verdict) {
-    any _, group in swept {
-      any entry in group {
-        entry.verdict == verdict and are_twins(grasp, entry.grasp, layout.has_symmetric_finger)
-      }
-    }
-  }
-
-  group = try swept.get(group_of(grasp))
-  group.first_where(other => are_twins(grasp, other.grasp, layout.has_symmetric_finger))?.verdict
-}
-
 // Returns a verdict for every grasp, or none at all, since leaving one out could change the
 // ranking. With `skips_twins`, a grasp takes the verdict of a twin that's been swept.
 pub fn judge_all(
@@ -125,10 +110,10 @@ pub fn judge_all(
   }
 
   var verdicts = List<Verdict>(), unswept = List<(Text, Trouble)>()
-  var swept = Map<Group, List<Swept>>()
+  var swept = SweptGrasps.new()
   for grasp in grasps {
-    invariant every _, group in swept {
-      every entry in group {
+    invariant every _, entries in swept.by_key {
+      every entry in entries {
         any Model.sweep(_, asked, _, _) returned answer {
           identical(asked, entry.grasp)
             and answer is :ok(sweep)
@@ -138,7 +123,7 @@ pub fn judge_all(
       }
     }
 
-    if skips_twins and verdict_of_twin(swept, grasp, layout) is some(verdict) {
+    if skips_twins and swept.verdict_of_twin(grasp, layout.has_symmetric_finger) is some(verdict) {
       verdicts.push(verdict)
       continue
     }
@@ -150,9 +135,7 @@ pub fn judge_all(
 
     verdict = judge(layout.cell, sweep)
     verdicts.push(verdict)
-    if skips_twins {
-      swept.get_or_insert(group_of(grasp), []).push(Swept { grasp, verdict })
-    }
+    if skips_twins { swept.add(grasp, verdict) }
   }
 
   if not unswept.is_empty() { fail Unswept { grasps: unswept } }
