@@ -1,6 +1,6 @@
 import ./model { Bounds }
 import ./pose { Pose }
-import ./samples { at, cell_of, from_above }
+import ./samples { at, cell_of, from_above, layout_of }
 
 type Degrees = Int where 0 <= it < 360
 
@@ -36,7 +36,7 @@ test "a grip point on any face of the grid is inside, and one just past it isn't
 ) {
   cell = cell_of([at(0)], [])
   grid = Bounds { x: 81, y: 70, z: 60 }
-  layout = Layout { voxel_mm: F64(voxel) / 100.0, bounds: grid, target: at(30, 3, 59), cell }
+  layout = layout_of(cell, grid, target: at(30, 3, 59), voxel_mm: F64(voxel) / 100.0)
   for (axis, half_voxels) in [(0, -61), (0, 101), (1, -7), (1, 133), (2, -119), (2, 1)] {
     for past in [0, 1] {
       var mm = [0.0, 0.0, 0.0]

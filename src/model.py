@@ -31,23 +31,12 @@ class Scene:
         return voxel_grid.Grid(contents.decode("utf-8-sig", errors="replace"))
 
     def layout(self):
-        # The command has read the file, but a name such as /dev/stdin means something else here,
-        # and the sandbox keeps the model out of some folders, such as /dev/shm.
+        if advice := _advice_if_unreadable(self.file):
+            return Loaded.invalid(advice)
         try:
-            if not _is_file(self.file):
-                return Loaded.invalid(
-                    "the model can't find it by this name, so give the file's own path, in UTF-8"
-                )
-            grid = self.grid
-        except PermissionError:
-            return Loaded.invalid(
-                "the model isn't allowed to read it here, so move it, or a copy, to an ordinary folder"
-            )
+            return Loaded.valid(_layout(self.grid))
         except voxel_grid.FormatError as error:
             return Loaded.invalid(str(error))
-        cell = Cell(part=_solid(grid.part), fixture=_solid(grid.fixture))
-        bounds, target = Bounds(*grid.size), Voxel(*grid.target)
-        return Loaded.valid(Layout(grid.voxel_mm, bounds, target, cell, grid.has_symmetric_finger()))
 
     def sweep(self, grasp, _bounds, _voxel_mm):
         swept = swept_volume.sweep(
@@ -66,6 +55,22 @@ class Scene:
         )
 
 
+def _advice_if_unreadable(path):
+    """Returns what the user should do if the model can't read a file that the command could, or None.
+
+    A name such as /dev/stdin means something else here, and the sandbox keeps the model out of some
+    folders, such as /dev/shm.
+    """
+    try:
+        if not _is_file(path):
+            return "the model can't find it by this name, so give the file's own path, in UTF-8"
+        with open(path, "rb") as file:
+            file.read(1)
+    except PermissionError:
+        return "the model isn't allowed to read it here, so move it, or a copy, to an ordinary folder"
+    return None
+
+
 def _is_file(path):
     """Unlike os.path.isfile, this doesn't take a path that's denied for one that's missing."""
     try:
@@ -74,6 +79,16 @@ def _is_file(path):
         raise
     except OSError:
         return False
+
+
+def _layout(grid):
+    return Layout(
+        voxel_mm=grid.voxel_mm,
+        bounds=Bounds(*grid.size),
+        target=Voxel(*grid.target),
+        cell=Cell(part=_solid(grid.part), fixture=_solid(grid.fixture)),
+        has_symmetric_finger=grid.has_symmetric_finger(),
+    )
 
 
 def _triple(vector):

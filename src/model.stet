@@ -16,7 +16,7 @@ pub data Layout {
   target: Voxel,
   cell: Cell,
   // If so, a half turn about the approach only swaps the two fingers.
-  has_symmetric_finger: Bool = false,
+  has_symmetric_finger: Bool,
 }
 
 pub type Loaded = valid(Layout) | invalid(Text)

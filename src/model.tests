@@ -1,7 +1,7 @@
 import sim
 import tasks
 import ./grid { Fingers }
-import ./samples { at, cell_of, from_above, open_scene, sweep_of }
+import ./samples { at, cell_of, from_above, layout_of, open_scene, sweep_of }
 
 const bounds = Bounds { x: 81, y: 81, z: 60 }
 
@@ -114,7 +114,7 @@ test "a cell with a voxel outside the grid, or with no part, is stopped" {
     (cell_of([], [at(0)]), bounds),
   )
 
-  layout = Layout { voxel_mm: 1.0, bounds: given_bounds, target: at(0), cell }
+  layout = layout_of(cell, given_bounds, target: at(0))
   Model.layout.answer_next(:ok(:valid(layout)))
   expect tasks.isolated(() => scene.layout()) fails tasks.StopReport { .. }
 }
@@ -123,7 +123,7 @@ test "a target outside the grid is stopped" {
   sim.allow_panics(1)
   scene = open_scene()
   target = each(at(-1), at(81), at(0, 81), at(0, 0, 60))
-  layout = Layout { voxel_mm: 1.0, bounds, target, cell: cell_of([at(0)], []) }
+  layout = layout_of(cell_of([at(0)], []), bounds, target)
   Model.layout.answer_next(:ok(:valid(layout)))
   expect tasks.isolated(() => scene.layout()) fails tasks.StopReport { .. }
 }

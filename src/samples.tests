@@ -6,7 +6,7 @@ import ./blocks { SquaredGap }
 import ./clearance { Gap }
 import ./grasps { Grasp }
 import ./grid { Cell, Fingers, Run, Solid, Sweep, Voxel }
-import ./model { Scene }
+import ./model { Bounds, Layout, Scene, VoxelLength }
 import ./pose { Vector }
 import ./verdicts { Verdict }
 
@@ -35,6 +35,15 @@ pub fn solid_of(voxels: [Voxel]) -> Solid {
 
 pub fn cell_of(part: [Voxel], fixture: [Voxel]) -> Cell {
   Cell { part: solid_of(part), fixture: solid_of(fixture) }
+}
+
+pub fn layout_of(
+  take cell: Cell,
+  bounds: Bounds,
+  target: Voxel,
+  voxel_mm: VoxelLength = 1.0,
+) -> Layout {
+  Layout { voxel_mm, bounds, target, cell, has_symmetric_finger: false }
 }
 
 // Both fingers sweep every voxel of the last step.

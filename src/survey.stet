@@ -21,6 +21,17 @@ pub Trouble is Shown {
   }
 }
 
+// Each of the model's operations has its own type of reply, though they fail in the same ways.
+type Reply = layout(Model.layout) | sweep(Model.sweep)
+
+fn trouble_in(reply: Reply) -> Trouble {
+  match reply {
+    :layout(:failed(error)) | :sweep(:failed(error)) => :raised(error.message)
+    :layout(:malformed) | :sweep(:malformed) => :unreadable
+    else => panic("an answer is no trouble, and the call has no time limit and is never canceled")
+  }
+}
+
 pub data InvalidCell { message: Text }
 
 // The grasps that the model gave no sweep for, by name.
@@ -60,9 +71,7 @@ pub fn load(scene: Scene) -> Layout {
 
   loaded = with_retries(() => match scene.layout() {
     :ok(answer) => answer
-    :failed(error) => fail Trouble.raised(error.message)
-    :malformed => fail Trouble.unreadable
-    :timed_out | :canceled => panic("the call has no time limit, and nothing cancels it")
+    other => fail trouble_in(:layout(other))
   })
 
   match loaded {
@@ -74,9 +83,7 @@ pub fn load(scene: Scene) -> Layout {
 fn ask_for_sweep(scene: Scene, grasp: Grasp, layout: Layout) -> Sweep {
   with_retries(() => match scene.sweep(grasp, layout.bounds, layout.voxel_mm) {
     :ok(sweep) => sweep
-    :failed(error) => fail Trouble.raised(error.message)
-    :malformed => fail Trouble.unreadable
-    :timed_out | :canceled => panic("the call has no time limit, and nothing cancels it")
+    other => fail trouble_in(:sweep(other))
   })
 }
 
