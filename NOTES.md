@@ -17,7 +17,7 @@ None.
 ## Other rules
 
 ### Sweeps and verdicts
-- Nothing is known about the space outside the grid. A contact inside the grid still rejects a grasp that leaves it, and with no contact, the grasp is listed under `Not checked:`. The grid's edge doesn't count toward clearance.
+- The grid's edge doesn't count toward clearance.
 - Each finger closes by itself, until it meets the part or reaches the middle, and the part doesn't move. One that first touches the part just as it reaches the middle doesn't press into it, and so doesn't meet it.
 - A depth of up to 1e-11 of a voxel over the ten-thousandth is put down to rounding, and is still resting.
 - A standoff that's more than a billionth of a voxel over a whole number of voxels has one more step.
